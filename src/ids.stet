@@ -1,0 +1,6 @@
+// The names by which nodes refer to each other and to objects.
+
+pub type NodeId = distinct Int
+
+// An object never moves, and its owner never uses a serial number twice.
+pub data ObjectId { owner: NodeId, serial: Int }
