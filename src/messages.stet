@@ -1,0 +1,12 @@
+// What nodes say to each other. The network may lose, repeat, delay or reorder any of it.
+import ./ids { NodeId, ObjectId }
+
+pub type Message =
+  | reference(object: ObjectId, number: Int)  // from one program to another
+  | receipt(number: Int)                      // the sender of that reference may stop protecting it
+  | register(object: ObjectId, number: Int)   // asks the owner to list a new holder
+  | registered(object: ObjectId, number: Int)
+  | release(object: ObjectId, number: Int)  // ends the registration with that number
+  | released(object: ObjectId, number: Int)
+
+pub data Envelope { from: NodeId, to: NodeId, message: Message }

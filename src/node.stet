@@ -1,0 +1,195 @@
+// The rules that each node follows. A node knows only its own state and the messages that it gets.
+//
+// A reference is protected all the way from one program to another. The sender's entry stays
+// anchored until it gets a receipt, and the receiver sends that only when the owner has listed it,
+// or when it has no more use for the reference.
+import ./arrivals { Arrivals }
+import ./heap { Heap }
+import ./holders { Notice }
+import ./ids { NodeId, ObjectId }
+import ./messages { Envelope, Message }
+
+// One reference on its way to or from another node. Each pair of nodes counts its own.
+pub data Transfer { peer: NodeId, number: Int }
+
+// What a node's program can't do.
+pub type Refusal = not_held(NodeId, ObjectId) | no_field(ObjectId, ObjectId)
+
+pub type Event = freed(ObjectId)
+
+// What a node has done since it was last asked.
+pub data Output { envelopes: List<Envelope> = [], events: List<Event> = [] }
+
+pub type Node {
+  pub readonly id: NodeId,
+  pub readonly heap: Heap = Heap.new(),
+  last_number: Int = 0,  // for objects and registrations
+  output: Output = Output {},
+
+  sent_counts: Map<NodeId, Int> = Map(),
+  pub readonly transfers: Map<Transfer, ObjectId> = Map(),  // sent, with no receipt yet
+  arrivals: Map<NodeId, Arrivals> = Map(),
+
+  registrations: Map<ObjectId, Int> = Map(),            // one for each remote object in the heap
+  owed_receipts: Map<ObjectId, Set<Transfer>> = Map(),  // one for each unanswered registration
+  unanswered_releases: Set<(ObjectId, Int)> = Set(),
+}
+
+pub fn Node.new(id: NodeId) -> Node { Node { id } }
+
+pub fn Node.take_output(edit self) -> Output { replace(edit @output, Output {}) }
+
+// What the node's program can do.
+
+pub fn Node.create(edit self) -> ObjectId {
+  object = ObjectId { owner: @id, serial: @next_number() }
+  @heap.hold(object)
+  object
+}
+
+pub fn Node.let_go(edit self, object: ObjectId) {
+  @check_held(object)
+  @heap.let_go(object)
+  @settle()
+}
+
+pub fn Node.link(edit self, from: ObjectId, to: ObjectId) {
+  require from.owner == @id
+
+  @check_held(from)
+  @check_held(to)
+  @heap.link(from, to)
+}
+
+pub fn Node.unlink(edit self, from: ObjectId, to: ObjectId) {
+  @check_field(from, to)
+  @heap.unlink(from, to)
+  @settle()
+}
+
+// Reads a field of an object that the program holds, and holds what it refers to.
+pub fn Node.load(edit self, from: ObjectId, to: ObjectId) {
+  @check_field(from, to)
+  @heap.hold(to)
+}
+
+// The program keeps its own reference.
+pub fn Node.send(edit self, object: ObjectId, to: NodeId) {
+  require to != @id
+
+  @check_held(object)
+  number = @sent_counts.get(to) else 0
+  @sent_counts[to] = number + 1
+  @heap.begin_transfer(object)
+  @transfers[Transfer { peer: to, number }] = object
+  @post(to, :reference(object, number))
+}
+
+fn Node.check_held(self, object: ObjectId) {
+  if not @heap.is_held(object) { fail Refusal.not_held(@id, object) }
+}
+
+fn Node.check_field(self, from: ObjectId, to: ObjectId) {
+  @check_held(from)
+  if not @heap.has_field(from, to) { fail Refusal.no_field(from, to) }
+}
+
+// What the node does for the network and its timer.
+
+pub fn Node.receive(edit self, from: NodeId, message: Message) {
+  match message {
+    :reference(object, number) => @accept(object, Transfer { peer: from, number })
+    :receipt(number) => if @transfers.swap_remove(Transfer { peer: from, number }) is some(object) {
+      @heap.end_transfer(object)
+    }
+    // A registration for an object that has gone was released before it got here.
+    :register(object, number) => if @heap.entries.has(object) {
+      @heap.hear(object, Notice { node: from, number, is_release: false })
+      @post(from, :registered(object, number))
+    }
+    :registered(object, number) => if @registrations.get(object) == number {
+      @send_receipts(object)
+    }
+    :release(object, number) => {
+      if @heap.entries.has(object) {
+        @heap.hear(object, Notice { node: from, number, is_release: true })
+      }
+
+      @post(from, :released(object, number))
+    }
+    :released(object, number) => @unanswered_releases.swap_remove((object, number))
+  }
+
+  @settle()
+}
+
+// Repeats each reference, registration and release that has had no answer.
+pub fn Node.resend(edit self) {
+  for transfer, object in copy @transfers {
+    @post(transfer.peer, :reference(object, transfer.number))
+  }
+
+  for object in @owed_receipts.keys() {
+    @post(object.owner, :register(object, @registrations[object]))
+  }
+
+  for (object, number) in @unanswered_releases.keys() {
+    @post(object.owner, :release(object, number))
+  }
+}
+
+pub fn Node.has_received(self, transfer: Transfer) -> Bool {
+  @arrivals.get(transfer.peer) is some(arrived) and arrived.has(transfer.number)
+}
+
+fn Node.accept(edit self, object: ObjectId, transfer: Transfer) {
+  if @arrivals.get_or_insert(transfer.peer, Arrivals.new()).add(transfer.number) {
+    if not @heap.entries.has(object) { @register(object) }
+    @heap.hold(object)
+  }
+
+  if edit @owed_receipts.get(object) is some(owed) {
+    owed.add(transfer)
+  } else {
+    @post(transfer.peer, :receipt(transfer.number))
+  }
+}
+
+fn Node.register(edit self, object: ObjectId) {
+  if object.owner == @id {
+    panic("an object was freed while a reference to it was in transit")
+  }
+
+  number = @next_number()
+  @registrations[object] = number
+  @owed_receipts[object] = Set()
+  @post(object.owner, :register(object, number))
+}
+
+fn Node.release(edit self, object: ObjectId) {
+  number = @registrations.swap_remove(object) else panic("each remote object is registered")
+  @unanswered_releases.add((object, number))
+  @post(object.owner, :release(object, number))
+  @send_receipts(object)
+}
+
+fn Node.send_receipts(edit self, object: ObjectId) {
+  owed = @owed_receipts.swap_remove(object) else return
+  for transfer in owed { @post(transfer.peer, :receipt(transfer.number)) }
+}
+
+// Frees or releases whatever the last change left with no references.
+fn Node.settle(edit self) {
+  for object in @heap.sweep() {
+    if object.owner == @id { @output.events.push(:freed(object)) } else { @release(object) }
+  }
+}
+
+fn Node.post(edit self, to: NodeId, take message: Message) {
+  @output.envelopes.push(Envelope { from: @id, to, message })
+}
+
+fn Node.next_number(edit self) -> Int {
+  @last_number += 1
+  @last_number
+}
