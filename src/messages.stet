@@ -10,3 +10,16 @@ pub type Message =
   | released(object: ObjectId, number: Int)
 
 pub data Envelope { from: NodeId, to: NodeId, message: Message }
+
+pub type Kind = reference | receipt | register | registered | release | released
+
+pub fn Message.kind(self) -> Kind {
+  match self {
+    :reference(_, _) => :reference
+    :receipt(_) => :receipt
+    :register(_, _) => :register
+    :registered(_, _) => :registered
+    :release(_, _) => :release
+    :released(_, _) => :released
+  }
+}

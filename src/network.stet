@@ -1,0 +1,66 @@
+// The simulated network. Messages come up in the order they were sent, and a fault strikes when its
+// message comes up, so a fault can be ordered before the message exists.
+import ./ids { NodeId }
+import ./messages { Envelope, Kind }
+
+// The messages of one kind from one node to another.
+pub data Route { kind: Kind, from: NodeId, to: NodeId }
+
+pub type Fault =
+  | silence(NodeId)  // everything to or from it is lost, until it wakes
+  | wake(NodeId)
+  | delay(Route)  // its messages are held back, until it resumes
+  | resume(Route)
+  | lose(Route)       // its next message
+  | duplicate(Route)  // its next message, whose copy goes to the back of the queue
+
+pub type Fate = delivered | delayed | lost
+
+pub type Network {
+  queue: Deque<Envelope> = Deque(),
+  silent: Set<NodeId> = Set(),
+  delayed: Map<Route, List<Envelope>> = Map(),
+  to_lose: Map<Route, Int> = Map(),
+  to_duplicate: Map<Route, Int> = Map(),
+  pub readonly single_losses: Int = 0,  // how many times `lose` has struck
+}
+
+pub fn Network.new() -> Network { Network {} }
+
+pub fn Network.post(edit self, take envelope: Envelope) { @queue.push_back(envelope) }
+
+pub fn Network.apply(edit self, fault: Fault) {
+  match fault {
+    :silence(node) => @silent.add(node)
+    :wake(node) => @silent.swap_remove(node)
+    :delay(route) => if not @delayed.has(route) { @delayed[route] = [] }
+    :resume(route) => if @delayed.swap_remove(route) is some(held) {
+      for envelope in take held { @post(envelope) }
+    }
+    :lose(route) => @to_lose.increment(route)
+    :duplicate(route) => @to_duplicate.increment(route)
+  }
+}
+
+// Takes the next message off the queue, and says what becomes of it.
+pub fn Network.next(edit self) -> (Envelope, Fate)? {
+  envelope = try @queue.pop_front()
+  route = Route { kind: envelope.message.kind(), from: envelope.from, to: envelope.to }
+  if use_one(edit @to_duplicate, route) { @post(envelope) }
+
+  if @silent.has(route.from) or @silent.has(route.to) { return (envelope, :lost) }
+  if use_one(edit @to_lose, route) {
+    @single_losses += 1
+    return (envelope, :lost)
+  }
+
+  edit held = @delayed.get(route) else return (envelope, :delivered)
+  held.push(envelope)
+  (envelope, :delayed)
+}
+
+fn use_one(edit counts: Map<Route, Int>, route: Route) -> Bool {
+  count = counts.get(route) else return false
+  if count == 1 { counts.swap_remove(route) } else { counts[route] = count - 1 }
+  true
+}

@@ -1,0 +1,43 @@
+const route = Route { kind: :receipt, from: NodeId(0), to: NodeId(1) }
+
+// Holds receipts 0 and 1 on `route`, and then receipt 2 going the other way.
+fn network_with(faults: [Fault]) -> Network {
+  var network = Network.new()
+  for fault in faults { network.apply(fault) }
+  network.post(Envelope { from: route.from, to: route.to, message: :receipt(0) })
+  network.post(Envelope { from: route.from, to: route.to, message: :receipt(1) })
+  network.post(Envelope { from: route.to, to: route.from, message: :receipt(2) })
+  network
+}
+
+fn Network.drain(edit self) -> List<Int> {
+  var numbers = List<Int>()
+  while @next() is some((envelope, fate)) {
+    if fate is :delivered and envelope.message is :receipt(number) { numbers.push(number) }
+  }
+
+  numbers
+}
+
+fn delivered_with(faults: [Fault]) -> List<Int> {
+  var network = network_with(faults)
+  network.drain()
+}
+
+test "each fault strikes just its own messages" {
+  expect delivered_with([]) == [0, 1, 2]
+  expect delivered_with([:lose(route)]) == [1, 2]
+  expect delivered_with([:lose(route), :lose(route)]) == [2]
+  expect delivered_with([:lose(Route { ..route, kind: :release })]) == [0, 1, 2]
+  expect delivered_with([:duplicate(route)]) == [0, 1, 2, 0]
+  expect delivered_with([:silence(route.to)]) == []
+  expect delivered_with([:silence(route.to), :wake(route.to)]) == [0, 1, 2]
+}
+
+test "delayed messages come when their route resumes" {
+  var network = network_with([:delay(route)])
+  expect network.drain() == [2]
+  network.apply(:delay(route))
+  network.apply(:resume(route))
+  expect network.drain() == [0, 1]
+}
