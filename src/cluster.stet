@@ -1,0 +1,97 @@
+// Several nodes, joined by the simulated network.
+import ./ids { NodeId, ObjectId }
+import ./messages { Envelope }
+import ./network { Fate, Fault, Network }
+import ./node { Node }
+
+// Something that a node's program does.
+pub type Action =
+  | send(object: ObjectId, from: NodeId, to: NodeId)
+  | drop(object: ObjectId, at: NodeId)
+  | link(from: ObjectId, to: ObjectId)
+  | unlink(from: ObjectId, to: ObjectId)
+  | load(from: ObjectId, to: ObjectId)
+
+pub type Cluster {
+  pub readonly nodes: List<Node> = [],
+  network: Network = Network.new(),
+  pub readonly freed: List<ObjectId> = [],  // in the order they went
+  traffic: List<(Envelope, Fate)>?,         // none unless it's recorded
+}
+
+pub fn Cluster.new(records_traffic: Bool = false) -> Cluster {
+  Cluster { traffic: if records_traffic { [] } else { none } }
+}
+
+pub fn Cluster.add_node(edit self) -> NodeId {
+  id = NodeId(@nodes.size)
+  @nodes.push(Node.new(id))
+  id
+}
+
+// The messages that have come up since the last call.
+pub fn Cluster.take_traffic(edit self) -> List<(Envelope, Fate)> {
+  edit recorded = @traffic else return []
+  replace(edit recorded, [])
+}
+
+pub fn Cluster.create(edit self, at: NodeId) -> ObjectId { @nodes[Int(at)].create() }
+
+pub fn Cluster.act(edit self, action: Action) {
+  match action {
+    :send(object, from, to) => @run(from, node => node.send(object, to))
+    :drop(object, at) => @run(at, node => node.let_go(object))
+    :link(from, to) => @run(from.owner, node => node.link(from, to))
+    :unlink(from, to) => @run(from.owner, node => node.unlink(from, to))
+    :load(from, to) => @run(from.owner, node => node.load(from, to))
+  }
+}
+
+pub fn Cluster.apply(edit self, fault: Fault) { @network.apply(fault) }
+
+// Lets the next message come up. Returns false if there's none.
+pub fn Cluster.step(edit self) -> Bool {
+  (envelope, fate) = @network.next() else return false
+  if fate is :delivered {
+    @run(envelope.to, node => node.receive(envelope.from, envelope.message))
+  }
+
+  if edit @traffic is some(recorded) { recorded.push((envelope, fate)) }
+  true
+}
+
+pub fn Cluster.deliver_all(edit self) {
+  while @step() {}
+}
+
+// Fires every node's timer.
+pub fn Cluster.time_out(edit self) {
+  for index in 0..@nodes.size { @run(NodeId(index), node => node.resend()) }
+}
+
+// Goes on until nothing more can be freed while the network stays as it is.
+pub fn Cluster.collect(edit self) {
+  loop {
+    before = @progress()
+    @deliver_all()
+    @time_out()
+    @deliver_all()
+    if @progress() == before { return }
+  }
+}
+
+// A round in which a single message was lost may do better the next time.
+fn Cluster.progress(self) -> Int { @freed.size + @network.single_losses }
+
+// Has one node do something, and passes on what comes of it.
+fn Cluster.run<E>(edit self, id: NodeId, work: fn(edit Node) fails E) {
+  edit node = @nodes[Int(id)]
+  work(edit node)
+  var output = node.take_output()
+  for envelope in take output.envelopes { @network.post(envelope) }
+  for event in output.events {
+    match event {
+      :freed(object) => @freed.push(object)
+    }
+  }
+}

@@ -1,0 +1,71 @@
+import ./messages { Kind }
+import ./network { Route }
+
+const a = NodeId(0)
+const b = NodeId(1)
+const c = NodeId(2)
+
+fn three_nodes() -> Cluster {
+  var cluster = Cluster.new()
+  for _ in 0..3 { _ = cluster.add_node() }
+  cluster
+}
+
+// Sends a reference, and drops it while it's still in transit.
+fn Cluster.hand_over(edit self, object: ObjectId, from: NodeId, to: NodeId) {
+  @act(:send(object, from, to))
+  @act(:drop(object, from))
+}
+
+test "a reference in transit between two holders keeps its object" {
+  var cluster = three_nodes()
+  x = cluster.create(a)
+  cluster.hand_over(x, a, b)
+  cluster.deliver_all()
+
+  slow = each(Route { kind: :reference, from: b, to: c }, Route { kind: :register, from: c, to: a })
+  cluster.apply(:delay(slow))
+  cluster.hand_over(x, b, c)
+  cluster.collect()
+  cluster.apply(:resume(slow))
+  cluster.collect()
+  expect cluster.freed == []
+
+  cluster.act(:drop(x, c))
+  cluster.collect()
+  expect cluster.freed == [x]
+}
+
+test "a late release doesn't cancel a newer reference from the same holder" {
+  var cluster = three_nodes()
+  x = cluster.create(a)
+  cluster.act(:send(x, a, b))
+  cluster.deliver_all()
+
+  releases = Route { kind: :release, from: b, to: a }
+  cluster.apply(:delay(releases))
+  cluster.act(:drop(x, b))
+  cluster.hand_over(x, a, b)
+  cluster.deliver_all()
+  cluster.apply(:resume(releases))
+  cluster.collect()
+  expect cluster.freed == []
+}
+
+test "losing or repeating any one kind of message changes nothing in the end" {
+  var cluster = three_nodes()
+  route = Route { kind: each(Kind.all), from: each(a, b, c), to: each(a, b, c) }
+  fault = each(Fault.lose(route), Fault.duplicate(route))
+  for _ in 0..3 { cluster.apply(fault) }
+
+  x = cluster.create(a)
+  for (from, to) in [(a, b), (b, c), (c, a), (a, c)] {
+    cluster.hand_over(x, from, to)
+    cluster.collect()
+    expect cluster.freed == []
+  }
+
+  cluster.act(:drop(x, c))
+  cluster.collect()
+  expect cluster.freed == [x]
+}
