@@ -2,7 +2,7 @@
 import ./ids { NodeId, ObjectId }
 import ./messages { Envelope }
 import ./network { Fate, Fault, Network }
-import ./node { Node }
+import ./node { Node, Transfer }
 
 // Something that a node's program does.
 pub type Action =
@@ -33,6 +33,25 @@ pub fn Cluster.add_node(edit self) -> NodeId {
 pub fn Cluster.take_traffic(edit self) -> List<(Envelope, Fate)> {
   edit recorded = @traffic else return []
   replace(edit recorded, [])
+}
+
+pub fn Cluster.is_allocated(self, object: ObjectId) -> Bool {
+  @nodes[Int(object.owner)].heap.entries.has(object)
+}
+
+// Whether this sender's reference has reached its receiver.
+pub fn Cluster.has_arrived(self, from: NodeId, transfer: Transfer) -> Bool {
+  @nodes[Int(transfer.peer)].has_received(Transfer { peer: from, number: transfer.number })
+}
+
+pub fn Cluster.is_in_transit(self, object: ObjectId, to: NodeId) -> Bool {
+  @nodes.any(
+    node => node.transfers.any(
+      (transfer, sent) => sent == object
+        and transfer.peer == to
+        and not @has_arrived(node.id, transfer)
+    )
+  )
 }
 
 pub fn Cluster.create(edit self, at: NodeId) -> ObjectId { @nodes[Int(at)].create() }

@@ -1,0 +1,75 @@
+// Runs a script on a cluster.
+import ./cluster { Action, Cluster }
+import ./names { Names }
+import ./report
+import ./script { Command, Mistake }
+
+// A script stops at its first mistake, and what it had printed by then is kept.
+pub data Outcome { output: Text, stop: Stop? = none }
+pub data Stop { line_number: Int, message: Text }
+
+type Session { cluster: Cluster, names: Names = Names.new(), output: Text = "" }
+
+// Every script ends with a collection and a report.
+pub fn run(source: [u8], shows_messages: Bool = false) -> Outcome {
+  var session = Session { cluster: Cluster.new(records_traffic: shows_messages) }
+  var line_number = 0
+  for line in (source.strip_prefix("\u{feff}") else source).split('\n') {
+    line_number += 1
+    session.run_line(line) catch mistake {
+      return Outcome {
+        output: session.output,
+        stop: Stop { line_number, message: mistake.message },
+      }
+    }
+  }
+
+  session.cluster.collect()
+  session.print_progress()
+  session.print_report()
+  Outcome { output: session.output }
+}
+
+fn Session.run_line(edit self, line: [u8]) {
+  command = script.parse(line, @names) else return
+  @obey(command)
+  @print_progress()
+}
+
+fn Session.obey(edit self, command: Command) {
+  match command {
+    :add_nodes(names) => for name in names { @names.add_node(name, @cluster.add_node()) }
+    :create(name, at) => @names.add_object(name, @cluster.create(at))
+    :act(action) => @act(action)
+    :fault(fault) => @cluster.apply(fault)
+    :deliver(none) => @cluster.deliver_all()
+    :deliver(some(count)) => for _ in 0..count {
+      if not @cluster.step() { break }
+    }
+    :time_out => @cluster.time_out()
+    :collect => @cluster.collect()
+    :report => @print_report()
+  }
+}
+
+fn Session.act(edit self, action: Action) {
+  @cluster.act(action) catch refusal {
+    message = match refusal {
+      :not_held(node, object) => {
+        hint = if @cluster.is_in_transit(object, node) { ", which is still in transit" } else { "" }
+        "the program at {@names.node(node)} doesn't hold {@names.object(object)}{hint}"
+      }
+      :no_field(from, to) => "{@names.object(from)} has no link to {@names.object(to)}"
+    }
+
+    fail Mistake { message }
+  }
+}
+
+fn Session.print_progress(edit self) {
+  for (envelope, fate) in @cluster.take_traffic() {
+    @output.add(report.traffic_line(envelope, fate, @names))
+  }
+}
+
+fn Session.print_report(edit self) { @output.add(report.summary(@cluster, @names)) }
