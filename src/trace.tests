@@ -1,0 +1,54 @@
+const a = NodeId(0)
+const b = NodeId(1)
+const x = ObjectId { owner: a, serial: 1 }
+const y = ObjectId { owner: b, serial: 1 }
+
+// A cycle of x and y, backward from x.
+const cycle = [
+  Place { node: a, object: x },
+  Place { node: b, object: x },
+  Place { node: b, object: y },
+  Place { node: a, object: y },
+]
+
+fn after_sightings(count: Int) -> Trace {
+  var tracing = Trace.new(x)
+  for index in 0..count {
+    expect tracing.take_unasked() == [cycle[index]]
+    expect not tracing.begin_recheck()
+    tracing.note(cycle[index], :unanchored(Sighting {
+      version: 1,
+      sources: [cycle[(index + 1) % 4]],
+    }))
+  }
+
+  tracing
+}
+
+test "a cycle is dead when each node has confirmed it" {
+  var tracing = after_sightings(4)
+  tracing.confirm(b)  // too early to count
+  expect tracing.take_unasked() == [] and tracing.begin_recheck()
+  tracing.confirm(a)
+  tracing.confirm(a)
+  expect tracing.stage == :rechecking
+  tracing.confirm(b)
+  expect tracing.stage == :dead
+}
+
+test "an anchor or a missing entry stops a trace, which knows the way from there" {
+  var tracing = after_sightings(2)
+  (finding, reason) = each((Finding.anchored, Reason.anchored), (Finding.gone, Reason.changed))
+  tracing.note(cycle[2], finding)
+  expect tracing.stage == :stopped(Obstacle { reason, place: cycle[2] })
+  expect tracing.path_from(cycle[2]) == [cycle[2], cycle[1], cycle[0]]
+}
+
+test "a trace that gives up names the node that didn't answer, and ignores a late answer" {
+  var tracing = after_sightings(each(1, 4))
+  _ = tracing.begin_recheck()
+  tracing.confirm(a)
+  tracing.give_up()
+  tracing.confirm(b)
+  expect tracing.stage == :stopped(Obstacle { reason: :silent, place: cycle[1] })
+}
