@@ -2,7 +2,7 @@
 import ./ids { NodeId, ObjectId }
 import ./messages { Envelope }
 import ./network { Fate, Fault, Network }
-import ./node { Node, Transfer }
+import ./node { Cause, Node, Transfer, Verdict }
 
 // Something that a node's program does.
 pub type Action =
@@ -12,16 +12,17 @@ pub type Action =
   | unlink(from: ObjectId, to: ObjectId)
   | load(from: ObjectId, to: ObjectId)
 
+pub type News = message(Envelope, Fate) | verdict(suspect: ObjectId, Verdict)
+
 pub type Cluster {
   pub readonly nodes: List<Node> = [],
   network: Network = Network.new(),
-  pub readonly freed: List<ObjectId> = [],  // in the order they went
-  traffic: List<(Envelope, Fate)>?,         // none unless it's recorded
+  pub readonly freed: Map<ObjectId, Cause> = Map(),  // in the order they went
+  news: List<News> = [],
+  records_traffic: Bool,
 }
 
-pub fn Cluster.new(records_traffic: Bool = false) -> Cluster {
-  Cluster { traffic: if records_traffic { [] } else { none } }
-}
+pub fn Cluster.new(records_traffic: Bool = false) -> Cluster { Cluster { records_traffic } }
 
 pub fn Cluster.add_node(edit self) -> NodeId {
   id = NodeId(@nodes.size)
@@ -29,11 +30,8 @@ pub fn Cluster.add_node(edit self) -> NodeId {
   id
 }
 
-// The messages that have come up since the last call.
-pub fn Cluster.take_traffic(edit self) -> List<(Envelope, Fate)> {
-  edit recorded = @traffic else return []
-  replace(edit recorded, [])
-}
+// What has happened since the last call.
+pub fn Cluster.take_news(edit self) -> List<News> { replace(edit @news, []) }
 
 pub fn Cluster.is_allocated(self, object: ObjectId) -> Bool {
   @nodes[Int(object.owner)].heap.entries.has(object)
@@ -66,16 +64,20 @@ pub fn Cluster.act(edit self, action: Action) {
   }
 }
 
+pub fn Cluster.begin_trace(edit self, suspect: ObjectId) {
+  @run(suspect.owner, node => node.begin_trace(suspect))
+}
+
 pub fn Cluster.apply(edit self, fault: Fault) { @network.apply(fault) }
 
 // Lets the next message come up. Returns false if there's none.
 pub fn Cluster.step(edit self) -> Bool {
   (envelope, fate) = @network.next() else return false
+  if @records_traffic { @news.push(:message(envelope, fate)) }
   if fate is :delivered {
     @run(envelope.to, node => node.receive(envelope.from, envelope.message))
   }
 
-  if edit @traffic is some(recorded) { recorded.push((envelope, fate)) }
   true
 }
 
@@ -85,7 +87,12 @@ pub fn Cluster.deliver_all(edit self) {
 
 // Fires every node's timer.
 pub fn Cluster.time_out(edit self) {
-  for index in 0..@nodes.size { @run(NodeId(index), node => node.resend()) }
+  for index in 0..@nodes.size {
+    @run(NodeId(index), node => {
+      node.give_up_traces()
+      node.resend()
+    })
+  }
 }
 
 // Goes on until nothing more can be freed while the network stays as it is.
@@ -110,7 +117,8 @@ fn Cluster.run<E>(edit self, id: NodeId, work: fn(edit Node) fails E) {
   for envelope in take output.envelopes { @network.post(envelope) }
   for event in output.events {
     match event {
-      :freed(object) => @freed.push(object)
+      :freed(object, cause) => @freed[object] = cause
+      :concluded(suspect, verdict) => @news.push(:verdict(suspect, verdict))
     }
   }
 }

@@ -29,11 +29,11 @@ test "a reference in transit between two holders keeps its object" {
   cluster.collect()
   cluster.apply(:resume(slow))
   cluster.collect()
-  expect cluster.freed == []
+  expect cluster.freed.keys() == []
 
   cluster.act(:drop(x, c))
   cluster.collect()
-  expect cluster.freed == [x]
+  expect cluster.freed.keys() == [x]
 }
 
 test "a late release doesn't cancel a newer reference from the same holder" {
@@ -49,7 +49,7 @@ test "a late release doesn't cancel a newer reference from the same holder" {
   cluster.deliver_all()
   cluster.apply(:resume(releases))
   cluster.collect()
-  expect cluster.freed == []
+  expect cluster.freed.keys() == []
 }
 
 test "losing or repeating any one kind of message changes nothing in the end" {
@@ -62,10 +62,10 @@ test "losing or repeating any one kind of message changes nothing in the end" {
   for (from, to) in [(a, b), (b, c), (c, a), (a, c)] {
     cluster.hand_over(x, from, to)
     cluster.collect()
-    expect cluster.freed == []
+    expect cluster.freed.keys() == []
   }
 
   cluster.act(:drop(x, c))
   cluster.collect()
-  expect cluster.freed == [x]
+  expect cluster.freed.keys() == [x]
 }

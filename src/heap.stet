@@ -129,6 +129,23 @@ spec fn only_loses_fields(before: Heap, after: Heap) -> Bool {
   }
 }
 
+// Removes objects that a trace has found dead, and returns those that hadn't gone already.
+pub fn Heap.free_dead(edit self, objects: [ObjectId]) -> List<ObjectId> {
+  var removed = List<ObjectId>()
+  for object in objects {
+    if @entries.has(object) { @clear_fields(object) }
+  }
+
+  for object in objects {
+    entry = @entries.get(object) else continue
+    if entry.is_anchored() or not entry.referrers.is_empty() { panic("a dead object is in use") }
+    @entries.swap_remove(object)
+    removed.push(object)
+  }
+
+  removed
+}
+
 // Removes the entries that nothing needs any more, and returns their objects.
 pub fn Heap.sweep(edit self) -> List<ObjectId> {
   // What the program holds, has in transit or has a holder for stays, and stays that way.

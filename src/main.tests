@@ -15,7 +15,10 @@ fn with_tool(scene: fn()) {
 
 test "a script comes from a file or from standard input" with scenarios {
   with_tool(() => {
-    expected = CommandResult { stdout: "freed: 1\n  y@a\nsurviving: 1\n  x@a\n" }
+    expected = CommandResult {
+      stdout: "freed: 1\n  y@a: no references left\nsurviving: 1\n  x@a\n",
+    }
+
     expect run_command("in") == expected
     expect run_command("", input: handover) == expected
     expect run_command("", input: "\u{feff}" + handover.replace("\n", "\r\n")) == expected

@@ -1,5 +1,6 @@
 // What nodes say to each other. The network may lose, repeat, delay or reorder any of it.
 import ./ids { NodeId, ObjectId }
+import ./probes { Finding }
 
 pub type Message =
   | reference(object: ObjectId, number: Int)  // from one program to another
@@ -8,10 +9,29 @@ pub type Message =
   | registered(object: ObjectId, number: Int)
   | release(object: ObjectId, number: Int)  // ends the registration with that number
   | released(object: ObjectId, number: Int)
+  // The rest belong to a trace, which has a number from the node that began it.
+  | probe(number: Int, objects: List<ObjectId>)
+  | answer(number: Int, findings: List<(ObjectId, Finding)>)
+  | recheck(number: Int, versions: List<(ObjectId, Int)>)
+  | confirm(number: Int)
+  | changed(number: Int, object: ObjectId)
+  | free(suspect: ObjectId, objects: List<ObjectId>)
 
 pub data Envelope { from: NodeId, to: NodeId, message: Message }
 
-pub type Kind = reference | receipt | register | registered | release | released
+pub type Kind =
+  | reference
+  | receipt
+  | register
+  | registered
+  | release
+  | released
+  | probe
+  | answer
+  | recheck
+  | confirm
+  | changed
+  | free
 
 pub fn Message.kind(self) -> Kind {
   match self {
@@ -21,5 +41,11 @@ pub fn Message.kind(self) -> Kind {
     :registered(_, _) => :registered
     :release(_, _) => :release
     :released(_, _) => :released
+    :probe(_, _) => :probe
+    :answer(_, _) => :answer
+    :recheck(_, _) => :recheck
+    :confirm(_) => :confirm
+    :changed(_, _) => :changed
+    :free(_, _) => :free
   }
 }

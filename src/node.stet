@@ -3,11 +3,15 @@
 // A reference is protected all the way from one program to another. The sender's entry stays
 // anchored until it gets a receipt, and the receiver sends that only when the owner has listed it,
 // or when it has no more use for the reference.
+part node_tracing
+
 import ./arrivals { Arrivals }
 import ./heap { Heap }
 import ./holders { Notice }
-import ./ids { NodeId, ObjectId }
+import ./ids { NodeId, ObjectId, Place }
 import ./messages { Envelope, Message }
+import ./probes
+import ./trace { Obstacle, Trace }
 
 // One reference on its way to or from another node. Each pair of nodes counts its own.
 pub data Transfer { peer: NodeId, number: Int }
@@ -15,7 +19,9 @@ pub data Transfer { peer: NodeId, number: Int }
 // What a node's program can't do.
 pub type Refusal = not_held(NodeId, ObjectId) | no_field(ObjectId, ObjectId)
 
-pub type Event = freed(ObjectId)
+pub type Cause = unreferenced | traced(suspect: ObjectId)
+pub type Verdict = dead(object_count: Int) | spared(Obstacle)
+pub type Event = freed(ObjectId, Cause) | concluded(suspect: ObjectId, Verdict)
 
 // What a node has done since it was last asked.
 pub data Output { envelopes: List<Envelope> = [], events: List<Event> = [] }
@@ -23,8 +29,9 @@ pub data Output { envelopes: List<Envelope> = [], events: List<Event> = [] }
 pub type Node {
   pub readonly id: NodeId,
   pub readonly heap: Heap = Heap.new(),
-  last_number: Int = 0,  // for objects and registrations
+  last_number: Int = 0,  // for objects, registrations and traces
   output: Output = Output {},
+  to_self: Deque<Message> = Deque(),
 
   sent_counts: Map<NodeId, Int> = Map(),
   pub readonly transfers: Map<Transfer, ObjectId> = Map(),  // sent, with no receipt yet
@@ -33,6 +40,8 @@ pub type Node {
   registrations: Map<ObjectId, Int> = Map(),            // one for each remote object in the heap
   owed_receipts: Map<ObjectId, Set<Transfer>> = Map(),  // one for each unanswered registration
   unanswered_releases: Set<(ObjectId, Int)> = Set(),
+
+  traces: Map<Int, Trace> = Map(),  // those that it began, and that are still open
 }
 
 pub fn Node.new(id: NodeId) -> Node { Node { id } }
@@ -97,6 +106,11 @@ fn Node.check_field(self, from: ObjectId, to: ObjectId) {
 // What the node does for the network and its timer.
 
 pub fn Node.receive(edit self, from: NodeId, message: Message) {
+  @handle(from, message)
+  @settle()
+}
+
+fn Node.handle(edit self, from: NodeId, message: Message) {
   match message {
     :reference(object, number) => @accept(object, Transfer { peer: from, number })
     :receipt(number) => if @transfers.swap_remove(Transfer { peer: from, number }) is some(object) {
@@ -118,9 +132,24 @@ pub fn Node.receive(edit self, from: NodeId, message: Message) {
       @post(from, :released(object, number))
     }
     :released(object, number) => @unanswered_releases.swap_remove((object, number))
+    :probe(number, objects) => @post(from, :answer(number, probes.answer(@heap, @id, objects)))
+    :answer(number, findings) => @update_trace(
+      number,
+      tracing => for (object, finding) in findings {
+        tracing.note(Place { node: from, object }, finding)
+      },
+    )
+    :recheck(number, versions) => match probes.find_change(@heap, versions) {
+      some(object) => @post(from, :changed(number, object))
+      none => @post(from, :confirm(number))
+    }
+    :confirm(number) => @update_trace(number, tracing => tracing.confirm(from))
+    :changed(number, object) =>
+      @update_trace(number, tracing => tracing.stop(:changed, Place { node: from, object }))
+    :free(suspect, objects) => for object in @heap.free_dead(objects) {
+      @output.events.push(:freed(object, :traced(suspect)))
+    }
   }
-
-  @settle()
 }
 
 // Repeats each reference, registration and release that has had no answer.
@@ -178,15 +207,24 @@ fn Node.send_receipts(edit self, object: ObjectId) {
   for transfer in owed { @post(transfer.peer, :receipt(transfer.number)) }
 }
 
-// Frees or releases whatever the last change left with no references.
+// Handles the node's messages to itself, and frees or releases whatever is left with no references.
 fn Node.settle(edit self) {
+  while @to_self.pop_front() is some(message) { @handle(@id, message) }
   for object in @heap.sweep() {
-    if object.owner == @id { @output.events.push(:freed(object)) } else { @release(object) }
+    if object.owner == @id {
+      @output.events.push(:freed(object, :unreferenced))
+    } else {
+      @release(object)
+    }
   }
 }
 
 fn Node.post(edit self, to: NodeId, take message: Message) {
-  @output.envelopes.push(Envelope { from: @id, to, message })
+  if to == @id {
+    @to_self.push_back(message)
+  } else {
+    @output.envelopes.push(Envelope { from: @id, to, message })
+  }
 }
 
 fn Node.next_number(edit self) -> Int {

@@ -18,7 +18,7 @@ test "an object lives until its remote holder releases it" {
 
   holder.let_go(x)
   expect carry(edit holder, edit owner) == [:release(x, 1)]
-  expect owner.output.events == [:freed(x)]
+  expect owner.output.events == [:freed(x, :unreferenced)]
 }
 
 test "a repeated reference doesn't give back what was dropped" {

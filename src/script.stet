@@ -11,6 +11,7 @@ pub type Command =
   | act(Action)
   | fault(Fault)
   | deliver(count: Int?)
+  | begin_trace(ObjectId)
   | time_out
   | collect
   | report
@@ -33,6 +34,7 @@ table Verb  | form: Str {
   lose      | "lose KIND from NODE to NODE"
   duplicate | "duplicate KIND from NODE to NODE"
   deliver   | "deliver [COUNT]"
+  trace     | "trace OBJECT"
   timeout   | "timeout"
   collect   | "collect"
   report    | "report"
@@ -70,6 +72,7 @@ pub fn parse(line: [u8], names: Names) -> Command? {
     :deliver if operands.is_empty() => :deliver(none)
     :deliver if operands is [word] and word.to_int() is some(count) and count >= 0 =>
       :deliver(count)
+    :trace if operands is [object] => :begin_trace(object_named(object, names))
     :timeout if operands.is_empty() => :time_out
     :collect if operands.is_empty() => :collect
     :report if operands.is_empty() => :report

@@ -1,5 +1,6 @@
 // Runs a script on a cluster.
 import ./cluster { Action, Cluster }
+import ./ids { ObjectId }
 import ./names { Names }
 import ./report
 import ./script { Command, Mistake }
@@ -46,6 +47,7 @@ fn Session.obey(edit self, command: Command) {
     :deliver(some(count)) => for _ in 0..count {
       if not @cluster.step() { break }
     }
+    :begin_trace(suspect) => @begin_trace(suspect)
     :time_out => @cluster.time_out()
     :collect => @cluster.collect()
     :report => @print_report()
@@ -66,10 +68,16 @@ fn Session.act(edit self, action: Action) {
   }
 }
 
-fn Session.print_progress(edit self) {
-  for (envelope, fate) in @cluster.take_traffic() {
-    @output.add(report.traffic_line(envelope, fate, @names))
+fn Session.begin_trace(edit self, suspect: ObjectId) {
+  if not @cluster.is_allocated(suspect) {
+    fail Mistake { message: "{@names.object(suspect)} has been freed" }
   }
+
+  @cluster.begin_trace(suspect)
+}
+
+fn Session.print_progress(edit self) {
+  for news in @cluster.take_news() { @output.add(report.news_line(news, @names)) }
 }
 
 fn Session.print_report(edit self) { @output.add(report.summary(@cluster, @names)) }

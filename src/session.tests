@@ -1,0 +1,76 @@
+// x@a and y@b refer to each other, and only the program at b holds one of them, y.
+const cycle = """
+  nodes a b c
+  new x at a
+  new y at b
+  send x from a to b
+  send y from b to a
+  deliver
+  link x -> y
+  link y -> x
+  drop x at a
+  drop y at a
+  drop x at b
+  """
+
+// What the lines print after `cycle`, which must be free of mistakes.
+fn after_cycle(lines: [Str]) -> Text {
+  outcome = run("{cycle}\n{lines.join("\n")}")
+  expect outcome.stop is none
+  outcome.output
+}
+
+test "a trace frees a dead cycle" {
+  expect after_cycle(["drop y at b", "trace x"]) == """
+    trace of x: found 2 dead objects
+    freed: 2
+      x@a: found dead by the trace of x
+      y@b: found dead by the trace of x
+    surviving: 0
+
+    """
+}
+
+test "a trace frees nothing that a program holds, or has in transit" {
+  expect after_cycle(["trace x"]).starts_with("trace of x: y is in use at b\nfreed: 0\n")
+  expect after_cycle([
+    "delay reference from b to c",
+    "send y from b to c",
+    "drop y at b",
+    "trace x",
+  ]).starts_with("trace of x: y is in use at b\nfreed: 0\n")
+}
+
+test "a trace that meets a silent node frees nothing" {
+  fault = each(
+    "silence b",
+    "lose probe from a to b",
+    "delay answer from b to a",
+    "lose recheck from a to b",
+    "delay confirm from b to a",
+  )
+  expect after_cycle(["drop y at b", fault, "trace x", "deliver", "timeout", "report"])
+    .starts_with("trace of x: no answer from b\nfreed: 0\n")
+}
+
+test "a trace frees nothing when a reference slips past its probes" {
+  // The program at c holds y until a has been probed, and the program at a holds it from before c
+  // is. So no probe finds it held, and only the recheck can tell.
+  output = after_cycle([
+    "new z at c\nsend y from b to c\nsend z from c to b\ndeliver",
+    "link y -> z\nlink z -> y\ndrop y at b\ndrop z at b\ndrop z at c",
+    "delay probe from a to c\ntrace x\ndeliver",
+    "send y from c to a\ndrop y at c\ndeliver",
+    "resume probe from a to c",
+  ])
+  expect output.starts_with("trace of x: y changed at a\nfreed: 0\n")
+}
+
+test "two traces of one cycle free each object once" {
+  expect after_cycle(["drop y at b", "trace x", "trace y"]).contains("freed: 2\n")
+}
+
+test "a freed object can't be traced" {
+  expect run("nodes a\nnew x at a\ndrop x at a\ntrace x").stop
+    == Stop { line_number: 4, message: "x has been freed" }
+}
