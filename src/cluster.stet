@@ -19,7 +19,8 @@ pub type Cluster {
   network: Network = Network.new(),
   pub readonly freed: Map<ObjectId, Cause> = Map(),  // in the order they went
   news: List<News> = [],
-  records_traffic: Bool,
+  records_traffic: Bool,  // and with it the verdicts of rounds, which are otherwise no news
+  is_in_round: Bool = false,
 }
 
 pub fn Cluster.new(records_traffic: Bool = false) -> Cluster { Cluster { records_traffic } }
@@ -102,8 +103,23 @@ pub fn Cluster.collect(edit self) {
     @deliver_all()
     @time_out()
     @deliver_all()
+    for index in 0..@nodes.size { @run_round(NodeId(index)) }
     if @progress() == before { return }
   }
+}
+
+// Has a node trace each of its suspects, one at a time.
+fn Cluster.run_round(edit self, id: NodeId) {
+  @is_in_round = true
+  for suspect in @nodes[Int(id)].begin_round() {
+    if not @is_allocated(suspect) { continue }
+    @begin_trace(suspect)
+    @deliver_all()
+    @run(id, node => node.give_up_traces())
+  }
+
+  @nodes[Int(id)].end_round()
+  @is_in_round = false
 }
 
 // A round in which a single message was lost may do better the next time.
@@ -118,7 +134,9 @@ fn Cluster.run<E>(edit self, id: NodeId, work: fn(edit Node) fails E) {
   for event in output.events {
     match event {
       :freed(object, cause) => @freed[object] = cause
-      :concluded(suspect, verdict) => @news.push(:verdict(suspect, verdict))
+      :concluded(suspect, verdict) => if @records_traffic or not @is_in_round {
+        @news.push(:verdict(suspect, verdict))
+      }
     }
   }
 }

@@ -69,3 +69,31 @@ test "losing or repeating any one kind of message changes nothing in the end" {
   cluster.collect()
   expect cluster.freed.keys() == [x]
 }
+
+// Each object refers to the next, on the next node, and the last to the first. Only the first is
+// held.
+fn Cluster.build_ring(edit self, size: Int) -> List<ObjectId> {
+  ring = List.filled_by(size, index => @create(NodeId(index % 3)))
+  for index, object in ring {
+    next = ring[(index + 1) % size]
+    @act(:send(next, next.owner, object.owner))
+    @deliver_all()
+    @act(:link(object, next))
+    @act(:drop(next, object.owner))
+  }
+
+  for object in ring[1..] { @act(:drop(object, object.owner)) }
+  ring
+}
+
+test "a round sends a few messages for each object of a live ring, and not for each pair" {
+  var cluster = three_nodes()
+  ring = cluster.build_ring(300)
+  cluster.records_traffic = true
+  cluster.collect()
+  expect cluster.freed.is_empty() and cluster.take_news().size < 6 * ring.size
+
+  cluster.act(:drop(ring[0], a))
+  cluster.collect()
+  expect cluster.freed.size == ring.size
+}

@@ -41,7 +41,8 @@ pub type Node {
   owed_receipts: Map<ObjectId, Set<Transfer>> = Map(),  // one for each unanswered registration
   unanswered_releases: Set<(ObjectId, Int)> = Set(),
 
-  traces: Map<Int, Trace> = Map(),  // those that it began, and that are still open
+  traces: Map<Int, Trace> = Map(),                // those that it began, and that are still open
+  known_obstacles: Map<Place, Obstacle>? = none,  // only during a round
 }
 
 pub fn Node.new(id: NodeId) -> Node { Node { id } }

@@ -1,6 +1,16 @@
 // The messages that a node sends for the traces that it begins.
 part of node
 
+// Returns the objects to trace. Until the round ends, a trace stops at any place that an earlier
+// one found a way from to an obstacle, or each object of a long live chain would trace all of it.
+// What it remembers may be out of date, but that can only spare an object until the next round.
+pub fn Node.begin_round(edit self) -> List<ObjectId> {
+  @known_obstacles = Map()
+  probes.suspects(@heap, @id)
+}
+
+pub fn Node.end_round(edit self) { @known_obstacles = none }
+
 pub fn Node.begin_trace(edit self, suspect: ObjectId) {
   require suspect.owner == @id
 
@@ -27,14 +37,19 @@ fn Node.advance(edit self, number: Int) {
   match copy @traces[number].stage {
     :probing | :rechecking => {}
     :dead => @free_dead(@end_trace(number))
-    :stopped(obstacle) => @spare(@end_trace(number), obstacle)
+    :stopped(last, obstacle) => @spare(@end_trace(number), last, obstacle)
   }
 }
 
 fn Node.ask(edit self, number: Int) {
-  for node, objects in by_node(@traces[number].take_unasked()) {
-    @post(node, :probe(number, objects))
+  places = @traces[number].take_unasked()
+  if @known_obstacles is some(known)
+      and places.first_where(place => known.has(place)) is some(place) {
+    @traces[number].stop_behind(place, known[place])
+    return
   }
+
+  for node, objects in by_node(places) { @post(node, :probe(number, objects)) }
 
   if not @traces[number].begin_recheck() { return }
   for node, objects in by_node(@traces[number].sighted.keys()) {
@@ -58,7 +73,11 @@ fn Node.free_dead(edit self, tracing: Trace) {
   for node, objects in by_node(owned) { @post(node, :free(suspect, objects)) }
 }
 
-fn Node.spare(edit self, tracing: Trace, obstacle: Obstacle) {
+fn Node.spare(edit self, tracing: Trace, last: Place, obstacle: Obstacle) {
+  if edit @known_obstacles is some(known) {
+    for place in tracing.path_from(last) { known[place] = obstacle }
+  }
+
   @output.events.push(:concluded(tracing.suspect.object, :spared(obstacle)))
 }
 

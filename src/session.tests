@@ -53,6 +53,24 @@ test "a trace that meets a silent node frees nothing" {
     .starts_with("trace of x: no answer from b\nfreed: 0\n")
 }
 
+test "a collection finds a dead cycle by itself, once every node can answer" {
+  expect after_cycle(["drop y at b"]).starts_with("freed: 2\n")
+  expect after_cycle(["drop y at b", "silence c"]).starts_with("freed: 2\n")
+  expect after_cycle(["drop y at b", "silence b"]).starts_with("freed: 0\n")
+  expect after_cycle(["drop y at b", "silence b", "collect", "wake b"]).starts_with("freed: 2\n")
+  expect after_cycle(["collect", "drop y at b"]).starts_with("freed: 2\n")
+}
+
+test "a cycle within one node is freed with no messages" {
+  expect run("nodes a\nnew x at a\nlink x -> x\ndrop x at a", shows_messages: true).output
+    == "trace of x: found 1 dead object\nfreed: 1\n  x@a: found dead by the trace of x\nsurviving: 0\n"
+}
+
+test "an owner that misses the verdict frees its part later" {
+  expect after_cycle(["drop y at b", "lose free from a to b"])
+    .contains("  y@b: no references left\nsurviving: 0")
+}
+
 test "a trace frees nothing when a reference slips past its probes" {
   // The program at c holds y until a has been probed, and the program at a holds it from before c
   // is. So no probe finds it held, and only the recheck can tell.

@@ -12,7 +12,8 @@ import ./probes { Finding, Sighting }
 pub data Obstacle { reason: Reason, place: Place }
 pub type Reason = anchored | changed | silent
 
-pub type Stage = probing | rechecking | dead | stopped(Obstacle)
+// `last` is as far back as the trace itself got on the way to the obstacle.
+pub type Stage = probing | rechecking | dead | stopped(last: Place, Obstacle)
 
 pub type Trace {
   pub readonly suspect: Place,
@@ -41,7 +42,7 @@ pub type Trace {
 
   // A trace that has stopped stays stopped, whatever comes late.
   claim every method {
-    if old @stage is :stopped(_) { @stage == old @stage }
+    if old @stage is :stopped(_, _) { @stage == old @stage }
   }
 
 fn Trace.knows(self, place: Place) -> Bool { @sighted.has(place) or @unanswered.has(place) }
@@ -55,7 +56,7 @@ pub fn Trace.is_open(self) -> Bool { @stage is :probing | :rechecking }
 
 pub fn Trace.note(edit self, place: Place, finding: Finding) {
   claim if old @stage is :probing and (old self).knows(place) and finding is not :unanchored(_) {
-    @stage is :stopped(_)
+    @stage is :stopped(_, _)
   }
 
   claim every other, sighting in @sighted {
@@ -111,17 +112,24 @@ pub fn Trace.confirm(edit self, node: NodeId) {
 
 pub fn Trace.stop(edit self, reason: Reason, place: Place) {
   claim if (old self).is_open() {
-    @stage == :stopped(Obstacle { reason, place })
+    @stage == :stopped(place, Obstacle { reason, place })
   } else {
     @stage == old @stage
   }
 
-  if @is_open() { @stage = :stopped(Obstacle { reason, place }) }
+  @stop_behind(place, Obstacle { reason, place })
+}
+
+// Stops at a place that's already known to have this obstacle behind it.
+pub fn Trace.stop_behind(edit self, last: Place, obstacle: Obstacle) {
+  if @is_open() { @stage = :stopped(last, obstacle) }
 }
 
 // Stops waiting for the answers that haven't come.
 pub fn Trace.give_up(edit self) {
-  claim if (old self).is_open() { @stage is :stopped(obstacle) and obstacle.reason is :silent }
+  claim if (old self).is_open() {
+    @stage is :stopped(_, obstacle) and obstacle.reason is :silent
+  }
 
   if not @is_open() { return }
   awaited = if @stage is :probing {
