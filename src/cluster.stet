@@ -1,4 +1,5 @@
 // Several nodes, joined by the simulated network.
+import ./heap { Entry }
 import ./ids { NodeId, ObjectId }
 import ./messages { Envelope }
 import ./network { Fate, Fault, Network }
@@ -18,6 +19,7 @@ pub type Cluster {
   pub readonly nodes: List<Node> = [],
   network: Network = Network.new(),
   pub readonly freed: Map<ObjectId, Cause> = Map(),  // in the order they went
+  pub readonly last_verdicts: Map<ObjectId, Verdict> = Map(),
   news: List<News> = [],
   records_traffic: Bool,  // and with it the verdicts of rounds, which are otherwise no news
   is_in_round: Bool = false,
@@ -36,6 +38,15 @@ pub fn Cluster.take_news(edit self) -> List<News> { replace(edit @news, []) }
 
 pub fn Cluster.is_allocated(self, object: ObjectId) -> Bool {
   @nodes[Int(object.owner)].heap.entries.has(object)
+}
+
+pub fn Cluster.allocated(self) -> List<ObjectId> {
+  @nodes.flat_map(node => node.heap.entries.keys().filter(object => object.owner == node.id))
+}
+
+// The owner's entry for an object that's allocated.
+pub fn Cluster.entry(self, object: ObjectId) -> read Entry {
+  @nodes[Int(object.owner)].heap.entries[object]
 }
 
 // Whether this sender's reference has reached its receiver.
@@ -134,8 +145,9 @@ fn Cluster.run<E>(edit self, id: NodeId, work: fn(edit Node) fails E) {
   for event in output.events {
     match event {
       :freed(object, cause) => @freed[object] = cause
-      :concluded(suspect, verdict) => if @records_traffic or not @is_in_round {
-        @news.push(:verdict(suspect, verdict))
+      :concluded(suspect, verdict) => {
+        @last_verdicts[suspect] = verdict
+        if @records_traffic or not @is_in_round { @news.push(:verdict(suspect, verdict)) }
       }
     }
   }

@@ -16,7 +16,7 @@ fn with_tool(scene: fn()) {
 test "a script comes from a file or from standard input" with scenarios {
   with_tool(() => {
     expected = CommandResult {
-      stdout: "freed: 1\n  y@a: no references left\nsurviving: 1\n  x@a\n",
+      stdout: "freed: 1\n  y@a: no references left\nsurviving: 1\n  x@a: program at b -> x@a\n",
     }
 
     expect run_command("in") == expected

@@ -4,7 +4,12 @@ import ./ids { ObjectId }
 import ./messages { Envelope, Message }
 import ./names { Names }
 import ./node { Cause, Verdict }
+import ./survivors { Anchor, Survivors }
 import ./trace { Obstacle }
+
+// A summary shows only the end of a longer chain, or its size would be the square of the chain's.
+// The rest is on the line of the first object that's shown.
+const links_in_summary = 8
 
 // Lists what has been freed, in the order it went, and then the survivors, oldest first.
 pub fn summary(cluster: Cluster, names: Names) -> Text {
@@ -13,10 +18,55 @@ pub fn summary(cluster: Cluster, names: Names) -> Text {
     text.add("  {names.label(object)}: {cause_text(cause, names)}\n")
   }
 
-  survivors = names.objects.values().filter(object => cluster.is_allocated(object))
-  text.add("surviving: {survivors.size}\n")
-  for object in survivors { text.add("  {names.label(object)}\n") }
+  survivors = Survivors.of(cluster)
+  text.add("surviving: {survivors.chains.size}\n")
+  for _, object in names.objects {
+    if not cluster.is_allocated(object) { continue }
+    text.add(
+      "  {names.label(object)}: {chain_text(cluster, survivors, object, links_in_summary, names)}\n"
+    )
+  }
+
   text
+}
+
+// One object's line, with its whole chain.
+pub fn explanation(cluster: Cluster, object: ObjectId, names: Names) -> Text {
+  if cluster.freed.get(object) is some(cause) {
+    return "{names.label(object)} was freed: {cause_text(cause, names)}\n"
+  }
+
+  survivors = Survivors.of(cluster)
+  chain = chain_text(cluster, survivors, object, survivors.chains[object].length, names)
+  "{names.label(object)} survives: {chain}\n"
+}
+
+fn chain_text(
+  cluster: Cluster,
+  survivors: Survivors,
+  object: ObjectId,
+  max_links: Int,
+  names: Names,
+) -> Text {
+  chain = survivors.chains[object]
+  var text = anchor_text(chain.anchor, names)
+  if chain.length > max_links { text.add(" -> ({chain.length - max_links} more)") }
+  for link in survivors.last_links(object, max_links) { text.add(" -> {names.label(link)}") }
+  if chain.anchor is :dead_cycle and cluster.last_verdicts.get(object) is some(verdict) {
+    text.add(" (last trace: {verdict_text(verdict, names)})")
+  }
+
+  text
+}
+
+fn anchor_text(anchor: Anchor, names: Names) -> Text {
+  match anchor {
+    :program(node) => "program at {names.node(node)}"
+    :in_transit(from, to) => "message from {names.node(from)} to {names.node(to)}"
+    :awaited_receipt(by, from) => "{names.node(by)} awaits a receipt from {names.node(from)}"
+    :awaited_release(by, from) => "{names.node(by)} awaits a release from {names.node(from)}"
+    :dead_cycle => "dead cycle"
+  }
 }
 
 fn cause_text(cause: Cause, names: Names) -> Text {

@@ -15,6 +15,7 @@ pub type Command =
   | time_out
   | collect
   | report
+  | explain(ObjectId)
 
 // What's wrong with a line, in words for the script's author.
 pub data Mistake { message: Text }
@@ -38,6 +39,7 @@ table Verb  | form: Str {
   timeout   | "timeout"
   collect   | "collect"
   report    | "report"
+  why       | "why OBJECT"
 }
 
 // Returns none for a line that's blank or just a comment.
@@ -76,6 +78,7 @@ pub fn parse(line: [u8], names: Names) -> Command? {
     :timeout if operands.is_empty() => :time_out
     :collect if operands.is_empty() => :collect
     :report if operands.is_empty() => :report
+    :why if operands is [object] => :explain(object_named(object, names))
     else => fail wrong_form(verb)
   }
 

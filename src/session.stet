@@ -51,6 +51,7 @@ fn Session.obey(edit self, command: Command) {
     :time_out => @cluster.time_out()
     :collect => @cluster.collect()
     :report => @print_report()
+    :explain(object) => @output.add(report.explanation(@cluster, object, @names))
   }
 }
 

@@ -92,3 +92,42 @@ test "a freed object can't be traced" {
   expect run("nodes a\nnew x at a\ndrop x at a\ntrace x").stop
     == Stop { line_number: 4, message: "x has been freed" }
 }
+
+test "a survivor's chain starts with what keeps it" {
+  (lines, chain) = each(
+    ("", "program at b -> y@b -> x@a"),
+    ("send y from b to c\ndrop y at b", "message from b to c -> y@b -> x@a"),
+    (
+      "send y from b to c\ndrop y at b\ndeliver 1\ndrop y at c",
+      "b awaits a receipt from c -> y@b -> x@a",
+    ),
+    (
+      "send y from b to c\ndrop y at b\ndeliver\ndrop y at c",
+      "b awaits a release from c -> y@b -> x@a",
+    ),
+    ("drop y at b", "dead cycle -> x@a -> y@b -> x@a"),
+  )
+  expect after_cycle([lines, "why x"]).starts_with("x@a survives: {chain}\n")
+}
+
+test "a dead cycle that survives says what stopped its traces" {
+  expect after_cycle(["drop y at b", "silence b"]) == """
+    freed: 0
+    surviving: 2
+      x@a: dead cycle -> x@a -> y@b -> x@a (last trace: no answer from b)
+      y@b: dead cycle -> x@a -> y@b (last trace: no answer from a)
+
+    """
+}
+
+test "a summary shortens a long chain, and why gives all of it" {
+  var script = "nodes a\nnew 0 at a\n"
+  for n in 1..10 { script.add("new {n} at a\nlink {n - 1} -> {n}\n") }
+  for n in 1..10 { script.add("drop {n} at a\n") }
+  lines = run("{script}new x at a\ndrop x at a\nwhy 9\nwhy x").output.lines().map(line => "{line}")
+  end = "2@a -> 3@a -> 4@a -> 5@a -> 6@a -> 7@a"
+  expect lines[0] == "9@a survives: program at a -> 0@a -> 1@a -> {end} -> 8@a -> 9@a"
+  expect lines[1] == "x@a was freed: no references left"
+  expect lines.has("  7@a: program at a -> 0@a -> 1@a -> {end}")
+  expect lines.has("  9@a: program at a -> (2 more) -> {end} -> 8@a -> 9@a")
+}

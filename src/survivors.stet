@@ -1,0 +1,126 @@
+// Works out what keeps each object alive. It looks at every node at once, as no node can, and has
+// no say in what's freed.
+import ./cluster { Cluster }
+import ./ids { NodeId, ObjectId }
+
+// Where a chain starts. An object is put down to the first of these that reaches it.
+pub type Anchor =
+  | program(NodeId)
+  | in_transit(from: NodeId, to: NodeId)
+  // The rest keep garbage that the nodes can't yet tell is garbage.
+  | awaited_receipt(by: NodeId, from: NodeId)
+  | awaited_release(by: NodeId, from: NodeId)
+  | dead_cycle
+
+// A chain has `length` objects, which are found by going backward through `previous`.
+pub data Chain { anchor: Anchor, length: Int = 1, previous: ObjectId? = none }
+
+pub type Survivors { pub readonly chains: Map<ObjectId, Chain> = Map() }
+
+pub fn Survivors.of(cluster: Cluster) -> Survivors {
+  var survivors = Survivors {}
+  survivors.spread(cluster, held_by_programs(cluster))
+  survivors.spread(cluster, transferred(cluster, has_arrived: false))
+  survivors.spread(cluster, transferred(cluster, has_arrived: true))
+  survivors.spread(cluster, listed_in_vain(cluster))
+  survivors.add_dead_cycles(cluster)
+  survivors
+}
+
+// The end of an object's chain, with at most `count` objects, of which it is the last.
+pub fn Survivors.last_links(self, object: ObjectId, count: Int) -> List<ObjectId> {
+  var links: List<ObjectId> = [object]
+  for index in 1..min(count, @chains[object].length) {
+    links.push(@chains[links[index - 1]].previous else panic("a chain is as long as it says"))
+  }
+
+  links.reversed()
+}
+
+// Gives a shortest chain to each object that these reach, unless it has one already.
+fn Survivors.spread(edit self, cluster: Cluster, starts: [(ObjectId, Anchor)]) {
+  var next = @chains.size
+  for (object, anchor) in starts { @add(cluster, object, Chain { anchor }) }
+  while next < @chains.size {
+    object = copy @chains.key_at(next)
+    chain = Chain {
+      anchor: @chains[object].anchor,
+      length: @chains[object].length + 1,
+      previous: object,
+    }
+
+    for target in cluster.entry(object).fields { @add(cluster, target, chain) }
+    next += 1
+  }
+}
+
+fn Survivors.add(edit self, cluster: Cluster, object: ObjectId, chain: Chain) {
+  if cluster.is_allocated(object) {
+    if not @chains.has(object) { @chains[object] = chain }
+  } else if chain.anchor is not :awaited_release(_, _) | :dead_cycle {
+    // Only garbage can refer to a freed object, when its owner has yet to hear a trace's verdict.
+    panic("an object was freed while it could be reached")
+  }
+}
+
+// Each object that's left is kept by another that's left, so going backward leads to a cycle.
+fn Survivors.add_dead_cycles(edit self, cluster: Cluster) {
+  left = cluster.allocated().filter(object => not @chains.has(object))
+  var referrers = Map<ObjectId, ObjectId>()
+  for object in left {
+    for target in cluster.entry(object).fields { referrers[target] = object }
+  }
+
+  for object in left {
+    if @chains.has(object) { continue }
+    var visited = Set<ObjectId>(), start = object
+    while visited.add(start) { start = referrers[start] }
+    @spread(cluster, [(start, :dead_cycle)])
+
+    // The start's own chain goes all the way around.
+    last = referrers[start]
+    @chains[start] = Chain { anchor: :dead_cycle, length: @chains[last].length + 1, previous: last }
+  }
+}
+
+fn held_by_programs(cluster: Cluster) -> List<(ObjectId, Anchor)> {
+  var starts = List<(ObjectId, Anchor)>()
+  for node in cluster.nodes {
+    for object, entry in node.heap.entries {
+      if entry.is_held { starts.push((object, :program(node.id))) }
+    }
+  }
+
+  starts
+}
+
+fn transferred(cluster: Cluster, has_arrived: Bool) -> List<(ObjectId, Anchor)> {
+  var starts = List<(ObjectId, Anchor)>()
+  for node in cluster.nodes {
+    for transfer, object in node.transfers {
+      if cluster.has_arrived(node.id, transfer) != has_arrived { continue }
+      anchor: Anchor = if has_arrived {
+        :awaited_receipt(node.id, transfer.peer)
+      } else {
+        :in_transit(node.id, transfer.peer)
+      }
+
+      starts.push((object, anchor))
+    }
+  }
+
+  starts
+}
+
+// Objects whose owners still list a holder that has let go.
+fn listed_in_vain(cluster: Cluster) -> List<(ObjectId, Anchor)> {
+  var starts = List<(ObjectId, Anchor)>()
+  for object in cluster.allocated() {
+    for holder in cluster.entry(object).holders.nodes() {
+      if cluster.nodes[Int(holder)].heap.entries.has(object) { continue }
+      starts.push((object, :awaited_release(object.owner, holder)))
+    }
+  }
+
+  starts
+}
