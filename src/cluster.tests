@@ -1,5 +1,8 @@
+import random { Rng }
 import ./messages { Kind }
+import ./model { Model }
 import ./network { Route }
+import ./survivors { Survivors }
 
 const a = NodeId(0)
 const b = NodeId(1)
@@ -96,4 +99,176 @@ test "a round sends a few messages for each object of a live ring, and not for e
   cluster.act(:drop(ring[0], a))
   cluster.collect()
   expect cluster.freed.size == ring.size
+}
+
+// Runs random programs beside the model. It takes messages out of the network and keeps them in
+// `pending`, so that it can deliver them in any order.
+type World { cluster: Cluster, rng: Rng, model: Model = Model {}, pending: List<Envelope> = [] }
+
+fn World.any_node(edit self) -> NodeId { NodeId(@rng.below(@cluster.nodes.size)) }
+
+fn World.create(edit self) {
+  at = @any_node()
+  object = @cluster.create(at)
+  @model.objects.push(object)
+  @model.held.add((at, object))
+}
+
+fn World.act(edit self, action: Action) {
+  @cluster.act(action)
+  match action {
+    :send(object, from, to) => @model.sent.get_or_insert((from, to), []).push(object)
+    :drop(object, at) => @model.held.swap_remove((at, object))
+    :link(from, to) => @model.links.add((from, to))
+    :unlink(from, to) => @model.links.swap_remove((from, to))
+    :load(from, to) => @model.held.add((from.owner, to))
+  }
+}
+
+// Most moves give up one reference for another, which is the hardest thing for a trace to follow.
+fn World.run_program(edit self) {
+  (at, object) = @rng.choice(@model.held.keys()) else return
+  field = @rng.choice(
+    @model.links.filter_map(((from, to)) => if from == object and at == from.owner {
+      to
+    } else {
+      none
+    })
+  )
+  to = if @rng.chance(0.5) { object.owner } else { @any_node() }
+  match @rng.below(12) {
+    0 => @act(:drop(object, at))
+    1 => if field is some(target) { @act(:unlink(object, target)) }
+    2 => if at == object.owner
+        and @rng.choice(@model.held.keys().filter(hold => hold.0 == at)) is some((_, target)) {
+      @act(:link(object, target))
+    }
+    3..=7 => if field is some(target) and target != object {
+      @act(:load(object, target))
+      if @rng.chance(0.9) { @act(:drop(object, at)) }
+    }
+    else => if to != at {
+      @act(:send(object, at, to))
+      if @rng.chance(0.9) { @act(:drop(object, at)) }
+    }
+  }
+}
+
+fn World.gather(edit self) {
+  while @cluster.network.next() is some((envelope, _)) { @pending.push(envelope) }
+}
+
+fn World.deliver(edit self, envelope: Envelope) {
+  if envelope.message is :reference(_, number) { @model.arrive(envelope.from, envelope.to, number) }
+  @cluster.run(envelope.to, node => node.receive(envelope.from, envelope.message))
+  @gather()
+}
+
+fn World.deliver_pending(edit self) {
+  @gather()
+  while not @pending.is_empty() {
+    @deliver(@pending.swap_remove(@rng.below(@pending.size)))
+    @check_safety()
+  }
+}
+
+// Messages of the slow kind are usually passed over, so that a great deal can overtake them.
+fn World.run_network(edit self, slow: Kind) {
+  @gather()
+  if @pending.is_empty() { return }
+  index = @rng.below(@pending.size)
+  if @pending[index].message.kind() == slow and @rng.chance(0.9) { return }
+  match @rng.below(40) {
+    0 => _ = @pending.swap_remove(index)
+    1..=4 => @deliver(copy @pending[index])
+    else => @deliver(@pending.swap_remove(index))
+  }
+}
+
+// A few objects that are linked at random, of which only the first is still held.
+fn World.new(seed: Int) -> World {
+  var world = World { cluster: Cluster.new(), rng: random.new(seed) }
+  for _ in 0..world.rng.between(2, 4) { _ = world.cluster.add_node() }
+  for _ in 0..world.rng.between(2, 6) { world.create() }
+
+  objects = world.model.objects
+  for index, from in objects {
+    for other, to in objects {
+      if not world.rng.chance(if other == (index + 1) % objects.size { 0.9 } else { 0.2 }) {
+        continue
+      }
+
+      if from.owner != to.owner { world.act(:send(to, to.owner, from.owner)) }
+      world.deliver_pending()
+      world.act(:link(from, to))
+    }
+  }
+
+  for (at, object) in world.model.held.keys()[1..] { world.act(:drop(object, at)) }
+  world.deliver_pending()
+  world
+}
+
+fn World.check_safety(self) {
+  expect @model.reachable().all(object => @cluster.is_allocated(object))
+}
+
+// Each object is listed once, and a chain is made of real links from a real anchor.
+fn World.check_report(self) {
+  survivors = Survivors.of(@cluster)
+  reachable = @model.reachable()
+  for object in @model.objects {
+    expect survivors.chains.has(object) != @cluster.freed.has(object)
+    chain = survivors.chains.get(object) else continue
+    links = survivors.last_links(object, chain.length)
+    expect every index in 1..links.size { @model.links.has((links[index - 1], links[index])) }
+    expect reachable.has(object) == (chain.anchor is :program(_) | :in_transit(_, _))
+    expect match chain.anchor {
+      :program(node) => @model.held.has((node, links[0]))
+      :in_transit(from, to) => @model.sent[(from, to)].has(links[0])
+      :awaited_receipt(by, from) => @model.sent.has((by, from))
+      :awaited_release(by, from) => by == links[0].owner and not @model.held.has((from, links[0]))
+      :dead_cycle => survivors.last_links(links[0], survivors.chains[links[0]].length)
+          .count(link => link == links[0])
+        == 2
+    }
+  }
+}
+
+fn run_world(seed: Int) {
+  var world = World.new(seed)
+  slow = Kind.all[world.rng.below(Kind.all.size)]
+  for _ in 0..400 {
+    match world.rng.below(100) {
+      0 => world.cluster.time_out()
+      1 => world.check_report()
+      2..=7 => if world.rng.choice(world.cluster.allocated()) is some(suspect) {
+        world.cluster.begin_trace(suspect)
+      }
+      8..=32 => world.run_program()
+      else => world.run_network(slow)
+    }
+
+    world.check_safety()
+  }
+
+  // The network mends, and then exactly the garbage has to go.
+  world.cluster.time_out()
+  world.deliver_pending()
+  world.cluster.collect()
+  world.check_report()
+  expect Set.of(world.cluster.allocated()) == world.model.reachable()
+
+  for (at, object) in world.model.held.keys() { world.act(:drop(object, at)) }
+  world.cluster.collect()
+  expect world.cluster.nodes.all(node => node.heap.entries.is_empty() and node.transfers.is_empty())
+}
+
+test "whatever the network does, all the garbage and nothing else is freed" (seed: Int) {
+  run_world(seed)
+}
+
+test "the same, in a fixed set of worlds" {
+  set_time_limit(120s)
+  for seed in 0..2000 { run_world(seed) }
 }
