@@ -131,3 +131,40 @@ test "a summary shortens a long chain, and why gives all of it" {
   expect lines.has("  7@a: program at a -> 0@a -> 1@a -> {end}")
   expect lines.has("  9@a: program at a -> (2 more) -> {end} -> 8@a -> 9@a")
 }
+
+test "what a round has learned doesn't outlast it" {
+  expect after_cycle(["collect", "drop y at b", "trace x"])
+    .starts_with("trace of x: found 2 dead objects\n")
+}
+
+test "a trace stops when another has freed its objects first" {
+  lines = [
+    "delay recheck from a to b",
+    "drop y at b",
+    "trace x",
+    "deliver",
+    "trace y",
+    "deliver 99",
+  ]
+  expect after_cycle(lines + ["resume recheck from a to b"])
+    .starts_with("trace of y: found 2 dead objects\ntrace of x: x changed at b\n")
+}
+
+test "a program reaches an object again through a field" {
+  expect after_cycle(["load y -> x", "unlink y -> x", "drop y at b"])
+    .ends_with("  y@b: program at b -> x@a -> y@b\n")
+}
+
+test "a trace's messages are shown, and a repeated one does no harm" {
+  script = "{cycle}\ndrop y at b\nduplicate answer from b to a\ntrace x\ndeliver 7"
+  expect run(script, shows_messages: true).output.contains("""
+    a to b: probe x #3
+    b to a: answer x y #3
+    b to a: answer x y #3
+    a to b: recheck x y #3
+    b to a: confirm #3
+    trace of x: found 2 dead objects
+    a to b: free y
+    a to b: release y #2
+    """)
+}
