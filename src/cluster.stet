@@ -119,17 +119,16 @@ pub fn Cluster.collect(edit self) {
   }
 }
 
-// Has a node trace each of its suspects, one at a time.
+// Has a node survey its suspects, and trace those that look dead, one at a time.
 fn Cluster.run_round(edit self, id: NodeId) {
   @is_in_round = true
-  for suspect in @nodes[Int(id)].begin_round() {
-    if not @is_allocated(suspect) { continue }
-    @begin_trace(suspect)
+  @run(id, node => node.begin_round())
+  var has_more = true
+  while has_more {
     @deliver_all()
-    @run(id, node => node.give_up_traces())
+    @run(id, node => { has_more = node.continue_round() })
   }
 
-  @nodes[Int(id)].end_round()
   @is_in_round = false
 }
 

@@ -10,7 +10,8 @@ import ./heap { Heap }
 import ./holders { Notice }
 import ./ids { NodeId, ObjectId, Place }
 import ./messages { Envelope, Message }
-import ./probes
+import ./probes { Finding }
+import ./survey { Survey }
 import ./trace { Obstacle, Trace }
 
 // One reference on its way to or from another node. Each pair of nodes counts its own.
@@ -29,7 +30,7 @@ pub data Output { envelopes: List<Envelope> = [], events: List<Event> = [] }
 pub type Node {
   pub readonly id: NodeId,
   pub readonly heap: Heap = Heap.new(),
-  last_number: Int = 0,  // for objects, registrations and traces
+  last_number: Int = 0,  // for objects, registrations, surveys and traces
   output: Output = Output {},
   to_self: Deque<Message> = Deque(),
 
@@ -41,8 +42,8 @@ pub type Node {
   owed_receipts: Map<ObjectId, Set<Transfer>> = Map(),  // one for each unanswered registration
   unanswered_releases: Set<(ObjectId, Int)> = Set(),
 
-  traces: Map<Int, Trace> = Map(),                // those that it began, and that are still open
-  known_obstacles: Map<Place, Obstacle>? = none,  // only during a round
+  traces: Map<Int, Trace> = Map(),  // those that it began, and that are still open
+  survey: Survey? = none,           // only during a round
 }
 
 pub fn Node.new(id: NodeId) -> Node { Node { id } }
@@ -134,12 +135,7 @@ fn Node.handle(edit self, from: NodeId, message: Message) {
     }
     :released(object, number) => @unanswered_releases.swap_remove((object, number))
     :probe(number, objects) => @post(from, :answer(number, probes.answer(@heap, @id, objects)))
-    :answer(number, findings) => @update_trace(
-      number,
-      tracing => for (object, finding) in findings {
-        tracing.note(Place { node: from, object }, finding)
-      },
-    )
+    :answer(number, findings) => @note_answer(from, number, findings)
     :recheck(number, versions) => match probes.find_change(@heap, versions) {
       some(object) => @post(from, :changed(number, object))
       none => @post(from, :confirm(number))

@@ -1,15 +1,47 @@
-// The messages that a node sends for the traces that it begins.
+// The messages that a node sends for its own surveys and traces.
 part of node
 
-// Returns the objects to trace. Until the round ends, a trace stops at any place that an earlier
-// one found a way from to an obstacle, or each object of a long live chain would trace all of it.
-// What it remembers may be out of date, but that can only spare an object until the next round.
-pub fn Node.begin_round(edit self) -> List<ObjectId> {
-  @known_obstacles = Map()
-  probes.suspects(@heap, @id)
+// A round starts with a survey of the node's suspects.
+pub fn Node.begin_round(edit self) {
+  @survey = Survey.new(@next_number(), probes.suspects(@heap, @id))
+  @advance_survey()
+  @settle()
 }
 
-pub fn Node.end_round(edit self) { @known_obstacles = none }
+// Begins the round's next trace, or else ends the round and returns false. The node's timer calls
+// this, when the survey or the last trace has had its time.
+pub fn Node.continue_round(edit self) -> Bool {
+  @give_up_traces()
+  while edit @survey is some(survey) and survey.next_suspect() is some((suspect, obstacle)) {
+    if not @heap.entries.has(suspect) { continue }
+    found = obstacle else {
+      @begin_trace(suspect)
+      return true
+    }
+
+    @output.events.push(:concluded(suspect, :spared(found)))
+  }
+
+  @survey = none
+  false
+}
+
+fn Node.advance_survey(edit self) {
+  edit survey = @survey else return
+  @probe(copy survey.number, survey.take_unasked())
+}
+
+fn Node.note_answer(edit self, from: NodeId, number: Int, findings: [(ObjectId, Finding)]) {
+  if edit @survey is some(survey) and survey.number == number {
+    for (object, finding) in findings { survey.note(Place { node: from, object }, finding) }
+    @advance_survey()
+    return
+  }
+
+  @update_trace(number, tracing => {
+    for (object, finding) in findings { tracing.note(Place { node: from, object }, finding) }
+  })
+}
 
 pub fn Node.begin_trace(edit self, suspect: ObjectId) {
   require suspect.owner == @id
@@ -37,26 +69,22 @@ fn Node.advance(edit self, number: Int) {
   match copy @traces[number].stage {
     :probing | :rechecking => {}
     :dead => @free_dead(@end_trace(number))
-    :stopped(last, obstacle) => @spare(@end_trace(number), last, obstacle)
+    :stopped(obstacle) => @spare(@end_trace(number), obstacle)
   }
 }
 
 fn Node.ask(edit self, number: Int) {
-  places = @traces[number].take_unasked()
-  if @known_obstacles is some(known)
-      and places.first_where(place => known.has(place)) is some(place) {
-    @traces[number].stop_behind(place, known[place])
-    return
-  }
-
-  for node, objects in by_node(places) { @post(node, :probe(number, objects)) }
-
+  @probe(number, @traces[number].take_unasked())
   if not @traces[number].begin_recheck() { return }
   for node, objects in by_node(@traces[number].sighted.keys()) {
     versions =
       objects.map(object => (object, @traces[number].sighted[Place { node, object }].version))
     @post(node, :recheck(number, versions))
   }
+}
+
+fn Node.probe(edit self, number: Int, places: [Place]) {
+  for node, objects in by_node(places) { @post(node, :probe(number, objects)) }
 }
 
 fn Node.end_trace(edit self, number: Int) -> Trace {
@@ -73,11 +101,8 @@ fn Node.free_dead(edit self, tracing: Trace) {
   for node, objects in by_node(owned) { @post(node, :free(suspect, objects)) }
 }
 
-fn Node.spare(edit self, tracing: Trace, last: Place, obstacle: Obstacle) {
-  if edit @known_obstacles is some(known) {
-    for place in tracing.path_from(last) { known[place] = obstacle }
-  }
-
+fn Node.spare(edit self, tracing: Trace, obstacle: Obstacle) {
+  if edit @survey is some(survey) { survey.add_obstacle(obstacle) }
   @output.events.push(:concluded(tracing.suspect.object, :spared(obstacle)))
 }
 

@@ -49,8 +49,7 @@ pub spec fn leads_to(heap: Heap, source: Place, place: Place) -> Bool {
       and entry.holders.has(source.node))
 }
 
-// Each finding is for an object that was asked about, or for a source of an earlier finding. The
-// list stops at one that ends the trace.
+// Each finding is for an object that was asked about, or for a source of an earlier finding.
 pub fn answer(heap: Heap, node: NodeId, asked: [ObjectId]) -> List<(ObjectId, Finding)> {
   var findings = List<(ObjectId, Finding)>(), objects = Set.of(asked), budget = extra_budget
   asked_count = objects.size
@@ -64,7 +63,7 @@ pub fn answer(heap: Heap, node: NodeId, asked: [ObjectId]) -> List<(ObjectId, Fi
 
     finding = inspect(heap, Place { node, object })
     findings.push((object, finding))
-    :unanchored(sighting) = finding else break
+    :unanchored(sighting) = finding else continue
     for source in sighting.sources {
       if source.node == node { objects.add(source.object) }
     }

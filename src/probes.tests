@@ -22,11 +22,15 @@ test "an answer follows local referrers back to a remote holder" {
   expect first.sources == [Place { node: there, object: object(0) }]
 }
 
-test "an answer stops at an anchor, or at an entry that has gone" {
+test "an answer goes no farther back than an anchor, or an entry that has gone" {
   var heap = remotely_held_chain(3)
   heap.begin_transfer(object(1))
   expect answer(heap, here, [object(2)]).last() == (object(1), :anchored)
-  expect answer(heap, here, [object(9), object(2)]) == [(object(9), :gone)]
+  expect answer(heap, here, [object(9), object(2)]) == [
+    (object(9), :gone),
+    (object(2), inspect(heap, Place { node: here, object: object(2) })),
+    (object(1), :anchored),
+  ]
 }
 
 test "the budget limits what's added, and not what was asked" {

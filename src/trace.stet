@@ -12,8 +12,7 @@ import ./probes { Finding, Sighting }
 pub data Obstacle { reason: Reason, place: Place }
 pub type Reason = anchored | changed | silent
 
-// `last` is as far back as the trace itself got on the way to the obstacle.
-pub type Stage = probing | rechecking | dead | stopped(last: Place, Obstacle)
+pub type Stage = probing | rechecking | dead | stopped(Obstacle)
 
 pub type Trace {
   pub readonly suspect: Place,
@@ -21,7 +20,6 @@ pub type Trace {
   pub readonly sighted: Map<Place, Sighting> = Map(),
   unanswered: Set<Place>,
   unasked: List<Place>,
-  reached_from: Map<Place, Place> = Map(),  // the next place on the way to the suspect
   unconfirmed: Set<NodeId> = Set(),
   confirmed: ProofOnly<List<NodeId>> = proof_only([]),
 }
@@ -42,7 +40,7 @@ pub type Trace {
 
   // A trace that has stopped stays stopped, whatever comes late.
   claim every method {
-    if old @stage is :stopped(_, _) { @stage == old @stage }
+    if old @stage is :stopped(_) { @stage == old @stage }
   }
 
 fn Trace.knows(self, place: Place) -> Bool { @sighted.has(place) or @unanswered.has(place) }
@@ -56,7 +54,7 @@ pub fn Trace.is_open(self) -> Bool { @stage is :probing | :rechecking }
 
 pub fn Trace.note(edit self, place: Place, finding: Finding) {
   claim if old @stage is :probing and (old self).knows(place) and finding is not :unanchored(_) {
-    @stage is :stopped(_, _)
+    @stage is :stopped(_)
   }
 
   claim every other, sighting in @sighted {
@@ -75,7 +73,6 @@ pub fn Trace.note(edit self, place: Place, finding: Finding) {
         if @knows(source) { continue }
         @unanswered.add(source)
         @unasked.push(source)
-        @reached_from[source] = place
       }
 
       @sighted[place] = sighting
@@ -112,24 +109,17 @@ pub fn Trace.confirm(edit self, node: NodeId) {
 
 pub fn Trace.stop(edit self, reason: Reason, place: Place) {
   claim if (old self).is_open() {
-    @stage == :stopped(place, Obstacle { reason, place })
+    @stage == :stopped(Obstacle { reason, place })
   } else {
     @stage == old @stage
   }
 
-  @stop_behind(place, Obstacle { reason, place })
-}
-
-// Stops at a place that's already known to have this obstacle behind it.
-pub fn Trace.stop_behind(edit self, last: Place, obstacle: Obstacle) {
-  if @is_open() { @stage = :stopped(last, obstacle) }
+  if @is_open() { @stage = :stopped(Obstacle { reason, place }) }
 }
 
 // Stops waiting for the answers that haven't come.
 pub fn Trace.give_up(edit self) {
-  claim if (old self).is_open() {
-    @stage is :stopped(_, obstacle) and obstacle.reason is :silent
-  }
+  claim if (old self).is_open() { @stage is :stopped(obstacle) and obstacle.reason is :silent }
 
   if not @is_open() { return }
   awaited = if @stage is :probing {
@@ -138,18 +128,8 @@ pub fn Trace.give_up(edit self) {
     @sighted.keys().filter(place => @unconfirmed.has(place.node))
   }
 
-  @stop(:silent, awaited.first() else panic("an open trace is waiting for an answer"))
-}
-
-// The places by which this one leads to the suspect, including both ends.
-pub fn Trace.path_from(self, start: Place) -> List<Place> {
-  var path: List<Place> = [start], place = start
-  while @reached_from.get(place) is some(next) {
-    path.push(next)
-    place = next
-  }
-
-  path
+  // The place that's farthest back explains the most.
+  @stop(:silent, awaited.last() else panic("an open trace is waiting for an answer"))
 }
 
 // The harm that a trace must never do. If its sightings are true of these heaps, then no chain of

@@ -36,19 +36,19 @@ test "a cycle is dead when each node has confirmed it" {
   expect tracing.stage == :dead
 }
 
-test "an anchor or a missing entry stops a trace, which knows the way from there" {
+test "an anchor or a missing entry stops a trace" {
   var tracing = after_sightings(2)
   (finding, reason) = each((Finding.anchored, Reason.anchored), (Finding.gone, Reason.changed))
   tracing.note(cycle[2], finding)
-  expect tracing.stage == :stopped(cycle[2], Obstacle { reason, place: cycle[2] })
-  expect tracing.path_from(cycle[2]) == [cycle[2], cycle[1], cycle[0]]
+  expect tracing.stage == :stopped(Obstacle { reason, place: cycle[2] })
 }
 
 test "a trace that gives up names the node that didn't answer, and ignores a late answer" {
-  var tracing = after_sightings(each(1, 4))
+  (count, awaited) = each((1, cycle[1]), (4, cycle[2]))
+  var tracing = after_sightings(count)
   _ = tracing.begin_recheck()
   tracing.confirm(a)
   tracing.give_up()
   tracing.confirm(b)
-  expect tracing.stage == :stopped(cycle[1], Obstacle { reason: :silent, place: cycle[1] })
+  expect tracing.stage == :stopped(Obstacle { reason: :silent, place: awaited })
 }

@@ -1,0 +1,72 @@
+// A node's first look at all of its suspects at once, which says which are worth a trace.
+//
+// Tracing each of them would cover the same live objects over and over. A survey probes each place
+// once, and marks whatever an obstacle leads to. It never frees anything, so if it's out of date,
+// the worst that it can do is to waste a trace, or to spare an object until the next round.
+import ./ids { ObjectId, Place }
+import ./probes { Finding }
+import ./trace { Obstacle }
+
+pub type Survey {
+  pub readonly number: Int,  // for its probes, as a trace has
+  suspects: Deque<ObjectId>,
+  // each place that it has met, and those that it leads to
+  targets: Map<Place, List<Place>> = Map(),
+  unanswered: Set<Place> = Set(),
+  unasked: List<Place> = [],
+  unmarked: List<Obstacle> = [],  // Marking has to wait until all the targets are known.
+  marks: Map<Place, Obstacle> = Map(),
+}
+
+pub fn Survey.new(number: Int, suspects: [ObjectId]) -> Survey {
+  var survey = Survey { number, suspects: Deque.of(suspects) }
+  for object in suspects { survey.meet(Place { node: object.owner, object }) }
+  survey
+}
+
+fn Survey.meet(edit self, place: Place) {
+  if @targets.has(place) { return }
+  @targets[place] = []
+  @unanswered.add(place)
+  @unasked.push(place)
+}
+
+pub fn Survey.note(edit self, place: Place, finding: Finding) {
+  if not @unanswered.swap_remove(place) { return }
+  match finding {
+    :anchored => @add_obstacle(Obstacle { reason: :anchored, place })
+    :gone => @add_obstacle(Obstacle { reason: :changed, place })
+    :unanchored(sighting) => for source in sighting.sources {
+      @meet(source)
+      @targets[source].push(place)
+    }
+  }
+}
+
+pub fn Survey.add_obstacle(edit self, obstacle: Obstacle) { @unmarked.push(obstacle) }
+
+// The places that haven't been probed yet, which the caller now has to probe.
+pub fn Survey.take_unasked(edit self) -> List<Place> {
+  replace(edit @unasked, []).filter(place => @unanswered.has(place))
+}
+
+// Returns the next suspect, with any obstacle that its trace would meet. From the first call on, a
+// place that hasn't answered counts as silent.
+pub fn Survey.next_suspect(edit self) -> (ObjectId, Obstacle?)? {
+  for place in replace(edit @unanswered, Set()) {
+    @add_obstacle(Obstacle { reason: :silent, place })
+  }
+
+  for obstacle in replace(edit @unmarked, []) { @mark(obstacle) }
+  object = try @suspects.pop_front()
+  (object, @marks.get(Place { node: object.owner, object }))
+}
+
+fn Survey.mark(edit self, obstacle: Obstacle) {
+  var places: List<Place> = [obstacle.place]
+  while places.pop() is some(place) {
+    if @marks.has(place) { continue }
+    @marks[place] = obstacle
+    if @targets.get(place) is some(targets) { places.extend(targets) }
+  }
+}
