@@ -1,0 +1,36 @@
+#!/bin/sh
+# Runs 100,000 objects on five nodes through the built program. Work that grew with the square of
+# their number would take far longer than the time limit.
+set -e
+
+# Half of the objects are a chain from o0. The other half are a tangled ring, in which each object
+# also points into the chain. In the end only o0 is held.
+awk 'function link(from, to) {
+  if (from % 5 != to % 5) print "send o" to " from n" to % 5 " to n" from % 5 "\ndeliver"
+  print "link o" from " -> o" to
+  if (from % 5 != to % 5) print "drop o" to " at n" from % 5
+}
+BEGIN {
+  half = 50000
+  print "nodes n0 n1 n2 n3 n4"
+  for (i = 0; i < 2 * half; i++) print "new o" i " at n" i % 5
+  for (i = 0; i < half; i++) {
+    if (i > 0) link(i - 1, i)
+    link(half + i, half + (i + 1) % half)
+    link(half + i, half + (i * 7919 + 2) % half)
+    link(half + i, i)
+  }
+  for (i = 1; i < 2 * half; i++) print "drop o" i " at n" i % 5
+}' > graph
+
+# Runs the graph and then the line $1, and expects $2 objects to be freed and $3 to survive.
+expect_counts() {
+  { cat graph; echo "$1"; } | timeout 60 "$PROGRAM" > out
+  grep -qx "freed: $2" out
+  grep -qx "surviving: $3" out
+}
+
+expect_counts "why o49999" 50000 50000
+[ "$(head -n 1 out | tr -cd '>' | wc -c)" -eq 50000 ]
+expect_counts "drop o0 at n0" 100000 0
+expect_counts "silence n1" 0 100000
