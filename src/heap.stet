@@ -131,6 +131,8 @@ spec fn only_loses_fields(before: Heap, after: Heap) -> Bool {
 
 // Removes objects that a trace has found dead, and returns those that hadn't gone already.
 pub fn Heap.free_dead(edit self, objects: [ObjectId]) -> List<ObjectId> {
+  claim every object, _ in old @entries { @entries.has(object) or objects.has(object) }
+
   var removed = List<ObjectId>()
   for object in objects {
     if @entries.has(object) { @clear_fields(object) }

@@ -18,9 +18,7 @@ pub fn Holders.new() -> Holders { Holders {} }
 pub fn Holders.has(self, node: NodeId) -> Bool { @listed.has(node) }
 
 pub fn Holders.is_empty(self) -> Bool {
-  claim if result {
-    every node: NodeId { not @has(node) }
-  }
+  claim result == every node: NodeId { not @has(node) }
 
   @listed.is_empty()
 }

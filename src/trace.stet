@@ -3,7 +3,7 @@
 // First it probes each place that leads to the suspect, until none is left. Those answers come from
 // different moments, and a reference could have moved past the probes meanwhile. So it then asks
 // each node whether its places still have the same versions. If they all do, every answer was true
-// at the moment between the two rounds. Nothing anchored the places then, so nothing ever will.
+// at the moment between the two passes. Nothing anchored the places then, so nothing ever will.
 import ./heap { Heap }
 import ./ids { NodeId, ObjectId, Place }
 import ./probes { Finding, Sighting }
@@ -86,7 +86,7 @@ pub fn Trace.take_unasked(edit self) -> List<Place> {
   replace(edit @unasked, []).filter(place => @unanswered.has(place))
 }
 
-// If the probing is complete, starts the second round and returns true.
+// If the probing is complete, starts the second pass and returns true.
 pub fn Trace.begin_recheck(edit self) -> Bool {
   claim result == (old @stage is :probing and (old @unanswered).is_empty())
 
