@@ -11,3 +11,13 @@
 4. A trace that meets a silent node or a changed reference frees nothing.
 5. Once the network works again, every object that nobody can reach is freed, even in a cycle that spans several nodes.
 6. The report lists each object once, as freed or as surviving, and each link of a survivor's chain is a real reference.
+
+## Other rules
+- A program holds an object or it doesn't. If it's given the same reference twice, one `drop` lets go. Likewise, an object has at most one field for another.
+- A name is any word with no `#` or control character. It can't be used again, even after its object is freed, but a node and an object may share one.
+- A node can't send to itself, and a freed object can't be traced.
+- A script stops at its first mistake, with no final report. What it had printed is kept.
+- A fault strikes when its message comes up for delivery, and not when it's sent. A lost or delayed message counts toward `deliver 3`. A resumed message, or a duplicate's copy, goes to the back of the queue.
+- A trace counts a lost or delayed answer as a silent node, and a listed holder that has already let go as a changed reference.
+- The verdicts of a collection's own traces are printed only with `--messages`. A survivor that a dead cycle keeps shows its last one.
+- The report lists freed objects in the order they went, and survivors in the order they were made. Of several chains, it gives a shortest one from a program, or failing that from a message, a receipt, a release or a cycle, in that order.

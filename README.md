@@ -1,3 +1,59 @@
 # remote-gc
 
-Collects garbage among simulated nodes that hold references to each other's objects.
+Collects garbage among simulated nodes that hold references to each other's objects, including dead cycles that span several nodes. A script creates objects, passes references around, drops them and disturbs the network. The command lists what was freed, and the chain that keeps each survivor alive.
+
+    $ stet build
+    $ tmp/main examples/cycle.txt
+    y@b survives: program at a -> x@a -> y@b
+    freed: 2
+      x@a: found dead by the trace of x
+      y@b: found dead by the trace of x
+    surviving: 1
+      z@b: program at a -> z@b
+
+`x@a` is the object x, which node a owns. With no file, the script comes from standard input, and `--messages` prints all the traffic. The exit code is 1 for a mistake in the script, 2 for a bad option or an unreadable file, and 3 for lost output. examples/ also has a late release and a silent node.
+
+## Scripts
+Each line is a command, and `#` starts a comment. Every script ends with an implied `collect` and `report`.
+
+| Command | What happens |
+|-|-|
+| `nodes a b c` | Adds nodes, each with a running program. |
+| `new x at a` | The program at a creates x, and holds it. |
+| `send x from a to b` | The program at a sends a copy of its reference. The one at b holds x once that's delivered. |
+| `drop x at a` | The program at a lets go of x. |
+| `link x -> y` | The program at x's owner, which must hold both, gives x a field for y. |
+| `unlink x -> y`, `load x -> y` | That program, which must hold x, removes the field, or reads it and so holds y. |
+| `deliver`, `deliver 3` | Messages come up in order until there are none, or just the next three do. |
+| `trace x` | x's owner begins a trace. The verdict is printed when it comes. |
+| `timeout` | Open traces give up, and unanswered references, registrations and releases are sent again. |
+| `collect` | Delivers, times out and traces, until nothing more can be freed. |
+| `report`, `why x` | Prints the report so far, or one object's line with its whole chain. |
+| `silence b`, `wake b` | In between, every message to or from b is lost. Its program still runs. |
+| `delay KIND from a to b`, `resume KIND from a to b` | In between, those messages are held back. |
+| `lose KIND from a to b`, `duplicate KIND from a to b` | The next such message is lost, or comes twice. |
+
+A KIND is one of the twelve messages in bold below.
+
+A survivor's chain starts with `program at a` or `message from a to b` if it can be reached. Garbage that the nodes can't free yet starts with `a awaits a receipt from b`, `a awaits a release from b` or `dead cycle`. A report shows the last eight objects of a chain.
+
+## The rules that a node follows
+- **Passing a reference.** The sender of a **reference** protects the object until it gets a **receipt**. A new holder sends the owner a numbered **register**, and sends the receipt when the owner answers **registered**, or when it has let go again. So the object is always either listed or protected.
+- **Letting go.** A holder's **release** names the registration that it ends, so a late one can't cancel a newer one. The owner answers **released**. An object with no references left is freed at once.
+- **Tracing.** An owner suspects any object that its own program can't reach locally. It sends a **probe** to each holder, and the **answer** says whether the object is in use there, or else what leads to it. If nothing turns out to be in use, a **recheck** asks each node whether those references are as they were, and it replies **confirm** or **changed**. Only when all have confirmed does **free** go to the owners.
+
+In a collection, a node first surveys all its suspects with one set of probes, and traces only those that look dead. A ring of a million objects on five nodes takes about 9 s and 1.7 GB. While `recheck` or `free` messages are being delayed, traces repeat each other's work, and the time can grow with the square of the number of objects.
+
+src/node.stet has these rules, and src/cluster.stet joins nodes to the network.
+
+## What's proved, and what's tested
+Proved, about one node's state:
+- Once a registration has arrived, its holder stays listed, whatever older releases arrive before or after it.
+- Without a trace's verdict, clearing out unused objects never removes one that the node's program holds, that it's protecting in transit, that has a listed holder, or that a remaining object of the node has a field for.
+- A trace ends as dead only if each place that its answers name has been answered for as not in use, and each node involved has confirmed since. One that hears of an object in use or a missing reference while it probes, is told of a change or gives up waiting has stopped for good.
+- A node's record of an object gets a new version whenever it changes, and a recheck passes only if the versions are the same.
+- If a dead trace's answers were all true at one moment, then at that moment no chain of fields and listed holders led to its objects from one that was held or being sent.
+
+That the messages put these pieces together correctly is only tested. Random programs run beside a plain model, on a network that loses, repeats and reorders messages, with traces overlapping. Nothing reachable may be freed at any step, exactly the garbage must be gone once the network mends, and each link of a chain must be real. Silent nodes, the script language and the report's wording are tested by examples.
+
+Checked at run time: the program panics if a verdict names an object that its owner is using, or if a report finds that a freed object can be reached.
