@@ -213,6 +213,12 @@ fn World.check_safety(self) {
   expect @model.reachable().all(object => @cluster.is_allocated(object))
 }
 
+// Once everything has been answered, a timeout has nothing to repeat.
+fn World.check_quiet(edit self) {
+  @cluster.time_out()
+  expect @cluster.network.next() is none
+}
+
 // Each object is listed once, and a chain is made of real links from a real anchor.
 fn World.check_report(self) {
   survivors = Survivors.of(@cluster)
@@ -258,10 +264,12 @@ fn run_world(seed: Int) {
   world.cluster.collect()
   world.check_report()
   expect Set.of(world.cluster.allocated()) == world.model.reachable()
+  world.check_quiet()
 
   for (at, object) in world.model.held.keys() { world.act(:drop(object, at)) }
   world.cluster.collect()
   expect world.cluster.nodes.all(node => node.heap.entries.is_empty() and node.transfers.is_empty())
+  world.check_quiet()
 }
 
 test "whatever the network does, all the garbage and nothing else is freed" (seed: Int) {

@@ -5,6 +5,13 @@ fn carry(edit sender: Node, edit receiver: Node) -> List<Message> {
   envelopes.map(envelope => envelope.message)
 }
 
+// What the node sends at a timeout. Whatever it had sent before is lost.
+fn Node.repeats(edit self) -> List<Message> {
+  _ = @take_output()
+  @resend()
+  @take_output().envelopes.map(envelope => envelope.message)
+}
+
 test "an object lives until its remote holder releases it" {
   var owner = Node.new(NodeId(0)), holder = Node.new(NodeId(1))
   x = owner.create()
@@ -43,6 +50,36 @@ test "the answer to an old registration doesn't count for a new one" {
   expect holder.take_output().envelopes == []
   holder.receive(x.owner, :registered(x, 2))
   expect holder.take_output().envelopes.map(envelope => envelope.message) == [:receipt(1)]
+}
+
+test "a release is repeated until it's answered, and no longer" {
+  x = ObjectId { owner: NodeId(0), serial: 1 }
+  var holder = Node.new(NodeId(1))
+  for number in 0..2 {
+    holder.receive(x.owner, :reference(x, number))
+    holder.let_go(x)
+  }
+
+  expect holder.repeats() == [:release(x, 1), :release(x, 2)]
+  holder.receive(x.owner, :released(x, 1))
+  expect holder.repeats() == [:release(x, 2)]
+  holder.receive(x.owner, :released(x, 2))
+  expect holder.repeats() == []
+}
+
+test "a reference and a registration are repeated until they're answered, and no longer" {
+  var owner = Node.new(NodeId(0)), holder = Node.new(NodeId(1))
+  x = owner.create()
+  owner.send(x, holder.id)
+  _ = carry(edit owner, edit holder)
+  expect owner.repeats() == [:reference(x, 0)]
+  expect holder.repeats() == [:register(x, 1)]
+
+  owner.receive(holder.id, :register(x, 1))
+  _ = carry(edit owner, edit holder)
+  _ = carry(edit holder, edit owner)
+  expect owner.repeats() == []
+  expect holder.repeats() == []
 }
 
 test "a program can use only what it holds" {
