@@ -20,4 +20,4 @@
 - A fault strikes when its message comes up for delivery, and not when it's sent. A lost or delayed message counts toward `deliver 3`. A resumed message, or a duplicate's copy, goes to the back of the queue.
 - A trace counts a lost or delayed answer as a silent node, and a listed holder that has already let go as a changed reference.
 - The verdicts of a collection's own traces are printed only with `--messages`. A survivor that a dead cycle keeps shows its last one.
-- The report lists freed objects in the order they went, and survivors in the order they were made. Of several chains, it gives a shortest one from a program, or failing that from a message, a receipt, a release or a cycle, in that order.
+- The report lists freed objects in the order they went, and survivors in the order they were made. Of several chains, it gives a shortest one from a program, or failing that from a message, a receipt, a release or a cycle, in that order. A chain from a dead cycle starts at an object on that cycle, and is a shortest one from that object.

@@ -1,8 +1,9 @@
 import random { Rng }
+import ./ledger { Ledger }
 import ./messages { Kind }
 import ./model { Model }
 import ./network { Route }
-import ./survivors { Survivors }
+import ./survivors { Anchor, Survivors }
 
 const a = NodeId(0)
 const b = NodeId(1)
@@ -103,7 +104,13 @@ test "a round sends a few messages for each object of a live ring, and not for e
 
 // Runs random programs beside the model. It takes messages out of the network and keeps them in
 // `pending`, so that it can deliver them in any order.
-type World { cluster: Cluster, rng: Rng, model: Model = Model {}, pending: List<Envelope> = [] }
+type World {
+  cluster: Cluster,
+  rng: Rng,
+  model: Model = Model {},
+  ledger: Ledger = Ledger {},
+  pending: List<Envelope> = [],
+}
 
 fn World.any_node(edit self) -> NodeId { NodeId(@rng.below(@cluster.nodes.size)) }
 
@@ -158,8 +165,24 @@ fn World.gather(edit self) {
   while @cluster.network.next() is some((envelope, _)) { @pending.push(envelope) }
 }
 
+fn World.note(edit self, delivered: Envelope) {
+  if delivered.message is :reference(_, number) {
+    @model.arrive(delivered.from, delivered.to, number)
+  }
+
+  @ledger.note(delivered)
+}
+
+// A collection does its own delivering, so the model learns of that afterward.
+fn World.collect(edit self) {
+  @cluster.collect()
+  for news in @cluster.take_news() {
+    if news is :message(envelope, :delivered) { @note(envelope) }
+  }
+}
+
 fn World.deliver(edit self, envelope: Envelope) {
-  if envelope.message is :reference(_, number) { @model.arrive(envelope.from, envelope.to, number) }
+  @note(envelope)
   @cluster.run(envelope.to, node => node.receive(envelope.from, envelope.message))
   @gather()
 }
@@ -187,7 +210,7 @@ fn World.run_network(edit self, slow: Kind) {
 
 // A few objects that are linked at random, of which only the first is still held.
 fn World.new(seed: Int) -> World {
-  var world = World { cluster: Cluster.new(), rng: random.new(seed) }
+  var world = World { cluster: Cluster.new(records_traffic: true), rng: random.new(seed) }
   for _ in 0..world.rng.between(2, 4) { _ = world.cluster.add_node() }
   for _ in 0..world.rng.between(2, 6) { world.create() }
 
@@ -239,6 +262,56 @@ fn World.check_report(self) {
         == 2
     }
   }
+
+  @check_choice_of_chains(survivors)
+}
+
+// An object's chain is from the first kind of anchor that reaches it, and is a shortest of those.
+fn World.check_choice_of_chains(self, survivors: Survivors) {
+  var left = Set.of(@cluster.allocated())
+  for starts in @anchors_by_kind() {
+    for object, length in @model.chain_lengths(starts.map(start => start.0), left) {
+      chain = survivors.chains[object]
+      expect chain.length == length
+      expect starts.has((survivors.last_links(object, length)[0], chain.anchor))
+      left.swap_remove(object)
+    }
+  }
+
+  for object in left {
+    chain = survivors.chains[object]
+    expect chain.anchor is :dead_cycle
+    start = survivors.last_links(object, chain.length)[0]
+    expect chain.length == 1 + @model.chain_lengths(@model.fields(start), left)[object]
+  }
+}
+
+// Programs, messages, receipts and releases, which is the order in NOTES.md.
+fn World.anchors_by_kind(self) -> List<List<(ObjectId, Anchor)>> {
+  var in_transit = List<(ObjectId, Anchor)>()
+  for (from, to), objects in @model.sent {
+    for object in objects.filter_map(object => object) {
+      in_transit.push((object, :in_transit(from, to)))
+    }
+  }
+
+  [
+    @model.held.map(((node, object)) => (object, Anchor.program(node))),
+    in_transit,
+    @ledger.awaited_receipts()
+      .map(((from, to, object)) => (object, Anchor.awaited_receipt(from, to))),
+    @ledger.listings()
+      .filter(((node, object)) => not @has_reference(node, object))
+      .map(((node, object)) => (object, Anchor.awaited_release(object.owner, node))),
+  ]
+}
+
+// Whether the node's program holds the object, or one of the node's objects has a field for it.
+fn World.has_reference(self, node: NodeId, object: ObjectId) -> Bool {
+  @model.held.has((node, object))
+    or @model.links.any(
+      ((from, to)) => to == object and from.owner == node and @cluster.is_allocated(from)
+    )
 }
 
 fn run_world(seed: Int) {
@@ -261,13 +334,13 @@ fn run_world(seed: Int) {
   // The network mends, and then exactly the garbage has to go.
   world.cluster.time_out()
   world.deliver_pending()
-  world.cluster.collect()
+  world.collect()
   world.check_report()
   expect Set.of(world.cluster.allocated()) == world.model.reachable()
   world.check_quiet()
 
   for (at, object) in world.model.held.keys() { world.act(:drop(object, at)) }
-  world.cluster.collect()
+  world.collect()
   expect world.cluster.nodes.all(node => node.heap.entries.is_empty() and node.transfers.is_empty())
   world.check_quiet()
 }

@@ -26,3 +26,20 @@ pub fn Model.reachable(self) -> Set<ObjectId> {
     if reached.size == before { return reached }
   }
 }
+
+// For each object that a chain from one of the starts can reach without leaving `among`, how many
+// objects the shortest such chain has.
+pub fn Model.chain_lengths(self, starts: [ObjectId], among: Set<ObjectId>) -> Map<ObjectId, Int> {
+  var lengths = Map<ObjectId, Int>(), ends = Set.of(starts), length = 1
+  loop {
+    ends.retain(object => among.has(object) and not lengths.has(object))
+    if ends.is_empty() { return lengths }
+    for object in ends { lengths[object] = length }
+    ends = Set.of(ends.keys().flat_map(object => @fields(object)))
+    length += 1
+  }
+}
+
+pub fn Model.fields(self, object: ObjectId) -> List<ObjectId> {
+  @links.filter_map(((from, to)) => if from == object { to } else { none })
+}

@@ -110,6 +110,30 @@ test "a survivor's chain starts with what keeps it" {
   expect after_cycle([lines, "why x"]).starts_with("x@a survives: {chain}\n")
 }
 
+test "of several anchors, a chain starts with the first kind, even if another is nearer" {
+  // The earlier kind keeps y, and the later one keeps x itself.
+  give_x = "load y -> x\nsend x from b to c\ndrop x at b"
+  give_y = "send y from b to c\ndrop y at b"
+  (lines, anchor) = each(
+    ("{give_x}", "program at b"),
+    ("{give_x}\ndeliver 1\ndrop x at c\n{give_y}", "message from b to c"),
+    (
+      "{give_x}\ndeliver\n{give_y}\ndeliver 1\ndrop x at c\ndrop y at c",
+      "b awaits a receipt from c",
+    ),
+  )
+  expect after_cycle([lines, "why x"]).starts_with("x@a survives: {anchor} -> y@b -> x@a\n")
+}
+
+test "a dead cycle's chain goes around it by the shortest way" {
+  lines = [
+    "new z at b", "load y -> x", "link y -> z", "link z -> x", "drop x at b", "drop y at b",
+    "drop z at b",
+  ]
+  expect after_cycle(lines + ["why x"])
+    .starts_with("x@a survives: dead cycle -> x@a -> y@b -> x@a\n")
+}
+
 test "a dead cycle that survives says what stopped its traces" {
   expect after_cycle(["drop y at b", "silence b"]) == """
     freed: 0

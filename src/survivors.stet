@@ -75,12 +75,18 @@ fn Survivors.add_dead_cycles(edit self, cluster: Cluster) {
     if @chains.has(object) { continue }
     var visited = Set<ObjectId>(), start = object
     while visited.add(start) { start = referrers[start] }
-    @spread(cluster, [(start, :dead_cycle)])
-
-    // The start's own chain goes all the way around.
-    last = referrers[start]
-    @chains[start] = Chain { anchor: :dead_cycle, length: @chains[last].length + 1, previous: last }
+    @add_cycle(cluster, start)
   }
+}
+
+// The start's own chain goes all the way around. The chains are added shortest first, so the first
+// that leads back to the start is the shortest way.
+fn Survivors.add_cycle(edit self, cluster: Cluster, start: ObjectId) {
+  var next = @chains.size
+  @spread(cluster, [(start, :dead_cycle)])
+  while not cluster.entry(@chains.key_at(next)).fields.has(start) { next += 1 }
+  last = copy @chains.key_at(next)
+  @chains[start] = Chain { anchor: :dead_cycle, length: @chains[last].length + 1, previous: last }
 }
 
 fn held_by_programs(cluster: Cluster) -> List<(ObjectId, Anchor)> {

@@ -1,0 +1,40 @@
+// What the nodes are still waiting for, worked out from the messages that were delivered. It never
+// looks inside a node.
+import ./ids { NodeId, ObjectId }
+import ./messages { Envelope }
+
+pub data Ledger {
+  // Both are by the reference's sender, its receiver and its number.
+  references: Map<(NodeId, NodeId, Int), ObjectId> = Map(),
+  receipts: Set<(NodeId, NodeId, Int)> = Set(),
+  // Both have the highest number from each holder of each object.
+  registrations: Map<(NodeId, ObjectId), Int> = Map(),
+  releases: Map<(NodeId, ObjectId), Int> = Map(),
+}
+
+pub fn Ledger.note(edit self, delivered: Envelope) {
+  Envelope { from, to, message } = delivered
+  match message {
+    :reference(object, number) => @references[(from, to, number)] = object
+    :receipt(number) => @receipts.add((to, from, number))
+    :register(object, number) => raise(edit @registrations.get_or_insert((from, object), 0), number)
+    :release(object, number) => raise(edit @releases.get_or_insert((from, object), 0), number)
+    else => {}
+  }
+}
+
+fn raise(edit highest: Int, number: Int) { highest = max(highest, number) }
+
+// The sender, the receiver and the object of each reference that has arrived and has no receipt.
+pub fn Ledger.awaited_receipts(self) -> List<(NodeId, NodeId, ObjectId)> {
+  @references.filter_map((key, object) => if @receipts.has(key) {
+    none
+  } else {
+    (key.0, key.1, object)
+  })
+}
+
+// Each holder and object with a registration that no release has ended.
+pub fn Ledger.listings(self) -> List<(NodeId, ObjectId)> {
+  @registrations.keys().filter(key => @registrations[key] > (@releases.get(key) else 0))
+}
