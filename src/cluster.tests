@@ -110,9 +110,12 @@ type World {
   model: Model = Model {},
   ledger: Ledger = Ledger {},
   pending: List<Envelope> = [],
+  repairs: List<Fault> = [],  // what would end each silence and delay
 }
 
 fn World.any_node(edit self) -> NodeId { NodeId(@rng.below(@cluster.nodes.size)) }
+
+fn World.any_kind(edit self) -> Kind { Kind.all[@rng.below(Kind.all.size)] }
 
 fn World.create(edit self) {
   at = @any_node()
@@ -162,7 +165,9 @@ fn World.run_program(edit self) {
 }
 
 fn World.gather(edit self) {
-  while @cluster.network.next() is some((envelope, _)) { @pending.push(envelope) }
+  while @cluster.network.next() is some((envelope, fate)) {
+    if fate is :delivered { @pending.push(envelope) }
+  }
 }
 
 fn World.note(edit self, delivered: Envelope) {
@@ -206,6 +211,40 @@ fn World.run_network(edit self, slow: Kind) {
     1..=4 => @deliver(copy @pending[index])
     else => @deliver(@pending.swap_remove(index))
   }
+}
+
+// Gives the network one of the faults that a script can, or repairs one.
+fn World.disturb(edit self) {
+  route = Route { kind: @any_kind(), from: @any_node(), to: @any_node() }
+  match @rng.below(12) {
+    0 => {
+      @cluster.apply(:silence(route.from))
+      @repairs.push(:wake(route.from))
+    }
+    1..=3 => {
+      @cluster.apply(:delay(route))
+      @repairs.push(:resume(route))
+    }
+    4..=5 => @cluster.apply(:lose(route))
+    6..=7 => @cluster.apply(:duplicate(route))
+    else => if not @repairs.is_empty() {
+      @cluster.apply(@repairs.swap_remove(@rng.below(@repairs.size)))
+    }
+  }
+}
+
+// Half of the pending messages come up in the collection, and the rest only after it.
+fn World.collect_amid_faults(edit self) {
+  @gather()
+  @rng.shuffle(edit @pending)
+  for envelope in @pending.split_off(@pending.size / 2) { @cluster.network.post(envelope) }
+  @collect()
+  @check_report()
+
+  // It has gone on until nothing more could be freed.
+  freed_count = @cluster.freed.size
+  @collect()
+  expect @cluster.freed.size == freed_count
 }
 
 // A few objects that are linked at random, of which only the first is still held.
@@ -314,35 +353,45 @@ fn World.has_reference(self, node: NodeId, object: ObjectId) -> Bool {
     )
 }
 
+fn World.take_turn(edit self, slow: Kind) {
+  match @rng.below(100) {
+    0 => @cluster.time_out()
+    1 => @check_report()
+    2..=7 => @begin_trace()
+    8..=32 => @run_program()
+    else => @run_network(slow)
+  }
+}
+
+fn World.begin_trace(edit self) {
+  if @rng.choice(@cluster.allocated()) is some(suspect) { @cluster.begin_trace(suspect) }
+}
+
+// The network mends, and then exactly the garbage has to go.
+fn World.finish(edit self) {
+  for repair in replace(edit @repairs, []) { @cluster.apply(repair) }
+  @cluster.time_out()
+  @deliver_pending()
+  @collect()
+  @check_report()
+  expect Set.of(@cluster.allocated()) == @model.reachable()
+  @check_quiet()
+
+  for (at, object) in @model.held.keys() { @act(:drop(object, at)) }
+  @collect()
+  expect @cluster.nodes.all(node => node.heap.entries.is_empty() and node.transfers.is_empty())
+  @check_quiet()
+}
+
 fn run_world(seed: Int) {
   var world = World.new(seed)
-  slow = Kind.all[world.rng.below(Kind.all.size)]
+  slow = world.any_kind()
   for _ in 0..400 {
-    match world.rng.below(100) {
-      0 => world.cluster.time_out()
-      1 => world.check_report()
-      2..=7 => if world.rng.choice(world.cluster.allocated()) is some(suspect) {
-        world.cluster.begin_trace(suspect)
-      }
-      8..=32 => world.run_program()
-      else => world.run_network(slow)
-    }
-
+    world.take_turn(slow)
     world.check_safety()
   }
 
-  // The network mends, and then exactly the garbage has to go.
-  world.cluster.time_out()
-  world.deliver_pending()
-  world.collect()
-  world.check_report()
-  expect Set.of(world.cluster.allocated()) == world.model.reachable()
-  world.check_quiet()
-
-  for (at, object) in world.model.held.keys() { world.act(:drop(object, at)) }
-  world.collect()
-  expect world.cluster.nodes.all(node => node.heap.entries.is_empty() and node.transfers.is_empty())
-  world.check_quiet()
+  world.finish()
 }
 
 test "whatever the network does, all the garbage and nothing else is freed" (seed: Int) {
@@ -352,4 +401,54 @@ test "whatever the network does, all the garbage and nothing else is freed" (see
 test "the same, in a fixed set of worlds" {
   set_time_limit(120s)
   for seed in 0..2000 { run_world(seed) }
+}
+
+fn run_disturbed_world(seed: Int) {
+  var world = World.new(seed)
+  slow = world.any_kind()
+  for _ in 0..400 {
+    match world.rng.below(100) {
+      0 => world.collect_amid_faults()
+      1..=3 => world.create()
+      4..=15 => world.disturb()
+      else => world.take_turn(slow)
+    }
+
+    world.check_safety()
+  }
+
+  world.finish()
+}
+
+test "nodes fall silent, and objects are made and collected while the network is faulty" (
+  seed: Int,
+) {
+  run_disturbed_world(seed)
+}
+
+test "the same, in a fixed set of disturbed worlds" {
+  set_time_limit(120s)
+  for seed in 0..2000 { run_disturbed_world(seed) }
+}
+
+test "a silent node keeps just what the references to and from it can reach" {
+  set_time_limit(120s)
+  for seed in 0..2000 {
+    var world = World.new(seed)
+    silent = world.any_node()
+    crossings = world.model.links.filter(
+      ((from, to)) => world.cluster.is_allocated(from)
+        and (from.owner == silent) != (to.owner == silent)
+    )
+    kept = world.model.chain_lengths(crossings.map(link => link.1), Set.of(world.model.objects))
+
+    world.cluster.apply(:silence(silent))
+    for (at, object) in world.model.held.keys() { world.act(:drop(object, at)) }
+    world.collect()
+    world.check_report()
+    expect Set.of(world.cluster.allocated()) == Set.of(kept.keys())
+
+    world.cluster.apply(:wake(silent))
+    world.finish()
+  }
 }
