@@ -3,6 +3,7 @@ import ./ledger { Ledger }
 import ./messages { Kind }
 import ./model { Model }
 import ./network { Route }
+import ./probes
 import ./survivors { Anchor, Survivors }
 
 const a = NodeId(0)
@@ -110,6 +111,7 @@ type World {
   model: Model = Model {},
   ledger: Ledger = Ledger {},
   pending: List<Envelope> = [],
+  loss_odds: Int = 40,        // It loses one message in this many, and repeats four.
   repairs: List<Fault> = [],  // what would end each silence and delay
 }
 
@@ -117,8 +119,7 @@ fn World.any_node(edit self) -> NodeId { NodeId(@rng.below(@cluster.nodes.size))
 
 fn World.any_kind(edit self) -> Kind { Kind.all[@rng.below(Kind.all.size)] }
 
-fn World.create(edit self) {
-  at = @any_node()
+fn World.create(edit self, at: NodeId) {
   object = @cluster.create(at)
   @model.objects.push(object)
   @model.held.add((at, object))
@@ -206,7 +207,7 @@ fn World.run_network(edit self, slow: Kind) {
   if @pending.is_empty() { return }
   index = @rng.below(@pending.size)
   if @pending[index].message.kind() == slow and @rng.chance(0.9) { return }
-  match @rng.below(40) {
+  match @rng.below(@loss_odds) {
     0 => _ = @pending.swap_remove(index)
     1..=4 => @deliver(copy @pending[index])
     else => @deliver(@pending.swap_remove(index))
@@ -251,27 +252,48 @@ fn World.collect_amid_faults(edit self) {
 fn World.new(seed: Int) -> World {
   var world = World { cluster: Cluster.new(records_traffic: true), rng: random.new(seed) }
   for _ in 0..world.rng.between(2, 4) { _ = world.cluster.add_node() }
-  for _ in 0..world.rng.between(2, 6) { world.create() }
+  for _ in 0..world.rng.between(2, 6) { world.create(world.any_node()) }
 
   objects = world.model.objects
   for index, from in objects {
     for other, to in objects {
-      if not world.rng.chance(if other == (index + 1) % objects.size { 0.9 } else { 0.2 }) {
-        continue
+      if world.rng.chance(if other == (index + 1) % objects.size { 0.9 } else { 0.2 }) {
+        world.link(from, to)
       }
-
-      if from.owner != to.owner { world.act(:send(to, to.owner, from.owner)) }
-      world.deliver_pending()
-      world.act(:link(from, to))
     }
   }
 
-  for (at, object) in world.model.held.keys()[1..] { world.act(:drop(object, at)) }
-  world.deliver_pending()
+  world.hold_only(objects[0])
   world
 }
 
+// A ring of objects with these owners, on three nodes. All the objects are still held.
+fn World.ring(take rng: Rng, owners: [NodeId]) -> World {
+  var world = World { cluster: Cluster.new(records_traffic: true), rng }
+  for _ in 0..3 { _ = world.cluster.add_node() }
+  for owner in owners { world.create(owner) }
+
+  objects = world.model.objects
+  for index, from in objects { world.link(from, objects[(index + 1) % objects.size]) }
+  world
+}
+
+fn World.link(edit self, from: ObjectId, to: ObjectId) {
+  if from.owner != to.owner { @act(:send(to, to.owner, from.owner)) }
+  @deliver_pending()
+  @act(:link(from, to))
+}
+
+fn World.hold_only(edit self, kept: ObjectId) {
+  for (at, object) in @model.held.keys() {
+    if (at, object) != (kept.owner, kept) { @act(:drop(object, at)) }
+  }
+
+  @deliver_pending()
+}
+
 fn World.check_safety(self) {
+  if @model.objects.all(object => @cluster.is_allocated(object)) { return }  // only to save time
   expect @model.reachable().all(object => @cluster.is_allocated(object))
 }
 
@@ -409,7 +431,7 @@ fn run_disturbed_world(seed: Int) {
   for _ in 0..400 {
     match world.rng.below(100) {
       0 => world.collect_amid_faults()
-      1..=3 => world.create()
+      1..=3 => world.create(world.any_node())
       4..=15 => world.disturb()
       else => world.take_turn(slow)
     }
@@ -451,4 +473,131 @@ test "a silent node keeps just what the references to and from it can reach" {
     world.cluster.apply(:wake(silent))
     world.finish()
   }
+}
+
+// Moves the only program's reference along a field, to the program at its target's owner.
+fn World.walk(edit self, from: ObjectId, to: ObjectId) {
+  @act(:load(from, to))
+  @act(:drop(from, from.owner))
+  if from.owner == to.owner { return }
+  @act(:send(to, from.owner, to.owner))
+  @act(:drop(to, from.owner))
+  @deliver_pending()
+}
+
+// Whether this is a probe whose answer would have a finding for the object, from its owner.
+fn World.would_find(self, envelope: Envelope, object: ObjectId) -> Bool {
+  :probe(_, asked) = envelope.message else return false
+  findings = probes.answer(@cluster.nodes[Int(envelope.to)].heap, envelope.to, asked)
+  envelope.to == object.owner and findings.any(finding => finding.0 == object)
+}
+
+// Delivers messages until one would find the object, and returns that one.
+fn World.intercept_probe(edit self, object: ObjectId) -> Envelope {
+  @gather()
+  loop {
+    envelope = @pending.pop() else panic("the trace ended before it came to the object")
+    if @would_find(envelope, object) { return envelope }
+    @deliver(envelope)
+  }
+}
+
+test "wherever in a long ring a reference slips past the probes, the recheck sees it" {
+  set_time_limit(120s)
+
+  // It starts with a stretch on one node, which takes three answers to cover.
+  owners = [a] + List.filled(80, b) + List.filled_by(90, index => NodeId(index % 3))
+  ring = World.ring(random.new(0), owners)
+  objects = ring.model.objects
+  suspect = objects[0]
+  for start, held in objects {
+    if held.owner == suspect.owner { continue }  // A node probes itself with no delay.
+    var world = copy ring, index = start
+    world.hold_only(held)
+    world.cluster.begin_trace(suspect)
+    probe = world.intercept_probe(held)
+    while world.would_find(probe, objects[index]) {
+      next = (index + 1) % objects.size
+      world.walk(objects[index], objects[next])
+      index = next
+    }
+
+    world.deliver(probe)
+    world.deliver_pending()
+
+    // The probes end where they began, so they do find a reference that has moved to the suspect.
+    expect world.cluster.last_verdicts[suspect] is :spared(obstacle)
+      and obstacle.reason == if objects[index] == suspect { :anchored } else { :changed }
+  }
+}
+
+// A ring of a hundred objects or more, with a few shortcuts. Some stretches on one node are too
+// long for one answer.
+fn World.large(seed: Int) -> World {
+  var rng = random.new(seed), owners = List<NodeId>()
+  while owners.size < 100 {
+    owners.grow_by(if rng.chance(0.05) { rng.between(35, 70) } else { 1 }, NodeId(rng.below(3)))
+  }
+
+  var world = World.ring(rng, owners)
+  for _ in 0..world.rng.below(4) {
+    ends = world.rng.sample(world.model.objects, 2)
+    world.link(ends[0], ends[1])
+  }
+
+  world.hold_only(world.model.objects[0])
+  world
+}
+
+// Gives up a reference for the next along the ring. Other moves soon break the ring or let go of
+// it.
+fn World.move_on(edit self) {
+  (at, object) = @rng.choice(@model.held.keys()) else return
+  if at == object.owner {
+    @act(:load(object, @rng.choice(@model.fields(object)) else return))
+  } else {
+    @act(:send(object, at, object.owner))
+  }
+
+  @act(:drop(object, at))
+}
+
+// A long trace needs many messages, so losses, timeouts and new traces are rarer here.
+fn run_large_world(seed: Int) -> Ledger {
+  var world = World.large(seed)
+  world.loss_odds = 400
+
+  // A live ring only gets to its recheck if a reference overtakes a probe.
+  slow = if world.rng.chance(0.7) { Kind.probe } else { world.any_kind() }
+  for _ in 0..3000 {
+    match world.rng.below(4000) {
+      0 => world.cluster.time_out()
+      1 => world.collect_amid_faults()
+      2..=4 => world.disturb()
+      5..=9 => world.run_program()
+      10..=29 => world.begin_trace()
+      30..=999 => world.move_on()
+      else => world.run_network(slow)
+    }
+
+    world.check_safety()
+  }
+
+  traffic = world.ledger
+  world.finish()
+  traffic
+}
+
+test "long traces run while references move" (seed: Int) {
+  set_time_limit(120s)
+  _ = run_large_world(seed)
+}
+
+test "the same, in a fixed set of large worlds" {
+  set_time_limit(120s)
+  ledgers = List.filled_by(150, run_large_world)
+
+  // These worlds do try what they're here for.
+  expect ledgers.count(ledger => ledger.cut_answers > 0) >= 50
+  expect ledgers.count(ledger => ledger.longest_recheck > 32) >= 50
 }

@@ -2,6 +2,7 @@
 // looks inside a node.
 import ./ids { NodeId, ObjectId }
 import ./messages { Envelope }
+import ./probes { Finding }
 
 pub data Ledger {
   // Both are by the reference's sender, its receiver and its number.
@@ -10,6 +11,9 @@ pub data Ledger {
   // Both have the highest number from each holder of each object.
   registrations: Map<(NodeId, ObjectId), Int> = Map(),
   releases: Map<(NodeId, ObjectId), Int> = Map(),
+  // These show how hard the traces were tried.
+  cut_answers: Int = 0,
+  longest_recheck: Int = 0,
 }
 
 pub fn Ledger.note(edit self, delivered: Envelope) {
@@ -19,8 +23,19 @@ pub fn Ledger.note(edit self, delivered: Envelope) {
     :receipt(number) => @receipts.add((to, from, number))
     :register(object, number) => raise(edit @registrations.get_or_insert((from, object), 0), number)
     :release(object, number) => raise(edit @releases.get_or_insert((from, object), 0), number)
+    :answer(_, findings) => if is_cut_short(findings, from) { @cut_answers += 1 }
+    :recheck(_, versions) => @longest_recheck = max(@longest_recheck, versions.size)
     else => {}
   }
+}
+
+// Whether a node's answer names a source on that node, and has no finding for it.
+fn is_cut_short(findings: [(ObjectId, Finding)], node: NodeId) -> Bool {
+  covered = Set.of(findings.map(finding => finding.0))
+  findings.any(
+    ((_, finding)) => finding is :unanchored(sighting)
+      and sighting.sources.any(source => source.node == node and not covered.has(source.object))
+  )
 }
 
 fn raise(edit highest: Int, number: Int) { highest = max(highest, number) }

@@ -53,6 +53,12 @@ test "a trace that meets a silent node frees nothing" {
     .starts_with("trace of x: no answer from b\nfreed: 0\n")
 }
 
+test "a collection's trace that has given up ignores a confirmation that comes late" {
+  delays = ["drop y at b", "delay confirm from b to a", "delay confirm from a to b", "collect"]
+  expect after_cycle(delays + ["resume confirm from b to a", "deliver", "why x"])
+    .starts_with("x@a survives: dead cycle -> x@a -> y@b -> x@a (last trace: no answer from b)\n")
+}
+
 test "a collection finds a dead cycle by itself, once every node can answer" {
   expect after_cycle(["drop y at b"]).starts_with("freed: 2\n")
   expect after_cycle(["drop y at b", "silence c"]).starts_with("freed: 2\n")
@@ -140,6 +146,34 @@ test "a dead cycle that survives says what stopped its traces" {
     surviving: 2
       x@a: dead cycle -> x@a -> y@b -> x@a (last trace: no answer from b)
       y@b: dead cycle -> x@a -> y@b (last trace: no answer from a)
+
+    """
+}
+
+test "a report lists the freed in the order they went, and survivors in the order they were made" {
+  script = """
+    nodes a b
+    new p at a
+    new q at b
+    new r at a
+    new x at b
+    new y at a
+    new z at a
+    link z -> y
+    drop y at a
+    drop r at a
+    drop q at b
+    drop p at a
+    """
+  expect run(script).output == """
+    freed: 3
+      r@a: no references left
+      q@b: no references left
+      p@a: no references left
+    surviving: 3
+      x@b: program at b -> x@b
+      y@a: program at a -> z@a -> y@a
+      z@a: program at a -> z@a
 
     """
 }
