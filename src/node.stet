@@ -3,14 +3,14 @@
 // A reference is protected all the way from one program to another. The sender's entry stays
 // anchored until it gets a receipt, and the receiver sends that only when the owner has listed it,
 // or when it has no more use for the reference.
-part node_tracing
+part node_rules, node_tracing
 
 import ./arrivals { Arrivals }
 import ./heap { Heap }
 import ./holders { Notice }
 import ./ids { NodeId, ObjectId, Place }
 import ./messages { Envelope, Message }
-import ./probes { Finding }
+import ./probes { Finding, Sighting }
 import ./survey { Survey }
 import ./trace { Obstacle, Trace }
 
@@ -44,7 +44,23 @@ pub type Node {
 
   traces: Map<Int, Trace> = Map(),  // those that it began, and that are still open
   survey: Survey? = none,           // only during a round
+
+  // Every message that it has ever sent, and every one that it has been given.
+  said: ProofOnly<SpecSet<Envelope>> = proof_only(SpecSet<Envelope>()),
+  heard: ProofOnly<SpecSet<Envelope>> = proof_only(SpecSet<Envelope>()),
 }
+  // Nothing leaves the node except by `post`, which has the rules for each kind of message.
+  claim every envelope in @output.envelopes { @said.has(envelope) }
+  claim every message in @to_self { @has_said(@id, message) }
+
+  // A trace counts only the answers and confirmations that were sent for it.
+  claim every number, tracing in @traces {
+    every place, sighting in tracing.sighted { @was_told_of(number, place, sighting) }
+  }
+
+  claim every number, tracing in @traces {
+    every node in tracing.confirmed { @has_heard(node, :confirm(number)) }
+  }
 
 pub fn Node.new(id: NodeId) -> Node { Node { id } }
 
@@ -113,6 +129,7 @@ pub fn Node.receive(edit self, from: NodeId, message: Message) {
 }
 
 fn Node.handle(edit self, from: NodeId, message: Message) {
+  @heard = proof_only(@heard.with_key(Envelope { from, to: @id, message }))
   match message {
     :reference(object, number) => @accept(object, Transfer { peer: from, number })
     :receipt(number) => if @transfers.swap_remove(Transfer { peer: from, number }) is some(object) {
@@ -217,6 +234,9 @@ fn Node.settle(edit self) {
 }
 
 fn Node.post(edit self, to: NodeId, take message: Message) {
+  proved require @may_say(to, message)
+
+  @said = proof_only(@said.with_key(Envelope { from: @id, to, message }))
   if to == @id {
     @to_self.push_back(message)
   } else {

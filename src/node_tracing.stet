@@ -32,15 +32,15 @@ fn Node.advance_survey(edit self) {
 }
 
 fn Node.note_answer(edit self, from: NodeId, number: Int, findings: [(ObjectId, Finding)]) {
+  proved require @has_heard(from, :answer(number, findings))
+
   if edit @survey is some(survey) and survey.number == number {
     for (object, finding) in findings { survey.note(Place { node: from, object }, finding) }
     @advance_survey()
     return
   }
 
-  @update_trace(number, tracing => {
-    for (object, finding) in findings { tracing.note(Place { node: from, object }, finding) }
-  })
+  @update_trace(number, tracing => tracing.note_all(from, findings))
 }
 
 pub fn Node.begin_trace(edit self, suspect: ObjectId) {
@@ -68,7 +68,7 @@ fn Node.advance(edit self, number: Int) {
   if @traces[number].stage is :probing { @ask(number) }
   match copy @traces[number].stage {
     :probing | :rechecking => {}
-    :dead => @free_dead(@end_trace(number))
+    :dead => @free_dead(number)
     :stopped(obstacle) => @spare(@end_trace(number), obstacle)
   }
 }
@@ -92,13 +92,24 @@ fn Node.end_trace(edit self, number: Int) -> Trace {
 }
 
 // An owner that misses this message keeps its objects until a release or another trace frees them.
-fn Node.free_dead(edit self, tracing: Trace) {
-  proved require tracing.stage is :dead
+fn Node.free_dead(edit self, number: Int) {
+  proved require @traces.get(number) is some(tracing) and tracing.stage is :dead
 
-  suspect = tracing.suspect.object
-  owned = tracing.sighted.keys().filter(place => place.node == place.object.owner)
+  suspect = @traces[number].suspect.object
+  owned = @traces[number].sighted.keys().filter(place => place.node == place.object.owner)
   @output.events.push(:concluded(suspect, :dead(owned.size)))
-  for node, objects in by_node(owned) { @post(node, :free(suspect, objects)) }
+  for node, objects in by_node(owned) {
+    invariant identical(@traces, old @traces)
+
+    prove every object in objects { owned.has(Place { node, object }) }
+    prove every object in objects {
+      object.owner == node and @traces[number].sighted.has(Place { node, object })
+    }
+
+    @post(node, :free(suspect, objects))
+  }
+
+  _ = @end_trace(number)
 }
 
 fn Node.spare(edit self, tracing: Trace, obstacle: Obstacle) {
@@ -107,6 +118,10 @@ fn Node.spare(edit self, tracing: Trace, obstacle: Obstacle) {
 }
 
 fn by_node(places: [Place]) -> Map<NodeId, List<ObjectId>> {
+  claim every place: Place {
+    places.has(place) == (result.get(place.node) is some(objects) and objects.has(place.object))
+  }
+
   var groups = Map<NodeId, List<ObjectId>>()
   for place in places { groups.get_or_insert(place.node, []).push(place.object) }
   groups

@@ -51,6 +51,8 @@ pub spec fn leads_to(heap: Heap, source: Place, place: Place) -> Bool {
 
 // Each finding is for an object that was asked about, or for a source of an earlier finding.
 pub fn answer(heap: Heap, node: NodeId, asked: [ObjectId]) -> List<(ObjectId, Finding)> {
+  claim every (object, finding) in result { finding == inspect(heap, Place { node, object }) }
+
   var findings = List<(ObjectId, Finding)>(), objects = Set.of(asked), budget = extra_budget
   asked_count = objects.size
   while findings.size < objects.size {

@@ -21,7 +21,7 @@ pub type Trace {
   unanswered: Set<Place>,
   unasked: List<Place>,
   unconfirmed: Set<NodeId> = Set(),
-  confirmed: ProofOnly<List<NodeId>> = proof_only([]),
+  pub readonly confirmed: ProofOnly<List<NodeId>> = proof_only([]),
 }
   // Nothing that leads to the suspect is overlooked.
   claim @knows(@suspect)
@@ -37,6 +37,11 @@ pub type Trace {
   }
   claim if @stage is :dead { @unconfirmed.is_empty() }
   claim every method except [confirm] { @confirmed == old @confirmed }
+
+  // What it has seen is fixed once the probing ends, so a recheck leaves nothing out.
+  claim every method {
+    if old @stage is not :probing { @stage is not :probing and identical(@sighted, old @sighted) }
+  }
 
   // A trace that has stopped stays stopped, whatever comes late.
   claim every method {
@@ -79,6 +84,15 @@ pub fn Trace.note(edit self, place: Place, finding: Finding) {
       @unanswered.swap_remove(place)
     }
   }
+}
+
+pub fn Trace.note_all(edit self, node: NodeId, findings: [(ObjectId, Finding)]) {
+  claim every place, sighting in @sighted {
+    (old @sighted).get(place) == sighting
+      or (place.node == node and findings.has((place.object, :unanchored(sighting))))
+  }
+
+  for (object, finding) in findings { @note(Place { node, object }, finding) }
 }
 
 // The places that haven't been probed yet, which the caller now has to probe.

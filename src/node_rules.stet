@@ -1,0 +1,44 @@
+// The words for Node's claims. None of this runs.
+part of node
+
+spec fn Node.has_said(self, to: NodeId, message: Message) -> Bool {
+  @said.has(Envelope { from: @id, to, message })
+}
+
+spec fn Node.has_heard(self, from: NodeId, message: Message) -> Bool {
+  @heard.has(Envelope { from, to: @id, message })
+}
+
+spec fn Node.was_told_of(self, number: Int, place: Place, sighting: Sighting) -> Bool {
+  any findings: List<(ObjectId, Finding)> {
+    @has_heard(place.node, :answer(number, findings))
+      and findings.has((place.object, :unanchored(sighting)))
+  }
+}
+
+// What has to be true of a node as it sends each kind of message.
+spec fn Node.may_say(self, to: NodeId, message: Message) -> Bool {
+  match message {
+    :answer(_, findings) => every (object, finding) in findings {
+      finding == probes.inspect(@heap, Place { node: @id, object })
+    }
+    // A recheck asks about all that the trace saw at that node.
+    :recheck(number, versions) => @traces.get(number) is some(tracing)
+      and tracing.stage is :rechecking
+      and every place, sighting in tracing.sighted {
+        if place.node == to { versions.has((place.object, sighting.version)) }
+      }
+    // A confirmation covers all that a recheck asked about.
+    :confirm(number) => any versions: List<(ObjectId, Int)> {
+      @has_heard(to, :recheck(number, versions)) and every (object, version) in versions {
+        @heap.entries.get(object) is some(entry) and entry.version == version
+      }
+    }
+    :free(_, objects) => any _, tracing in @traces {
+      tracing.stage is :dead and every object in objects {
+        object.owner == to and tracing.sighted.has(Place { node: to, object })
+      }
+    }
+    else => true
+  }
+}
