@@ -132,6 +132,7 @@ spec fn only_loses_fields(before: Heap, after: Heap) -> Bool {
 // Removes objects that a trace has found dead, and returns those that hadn't gone already.
 pub fn Heap.free_dead(edit self, objects: [ObjectId]) -> List<ObjectId> {
   claim every object, _ in old @entries { @entries.has(object) or objects.has(object) }
+  claim every object, _ in @entries { (old @entries).has(object) }
 
   var removed = List<ObjectId>()
   for object in objects {
@@ -153,6 +154,7 @@ pub fn Heap.sweep(edit self) -> List<ObjectId> {
   // What the program holds, has in transit or has a holder for stays, and stays that way.
   claim keeps_outside_references(old self, self)
   claim every object in result { not @entries.has(object) }
+  claim every object, _ in @entries { (old @entries).has(object) }
 
   var removed = List<ObjectId>()
   while @loosened.pop() is some(object) {

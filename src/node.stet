@@ -53,6 +53,21 @@ pub type Node {
   claim every envelope in @output.envelopes { @said.has(envelope) }
   claim every message in @to_self { @has_said(@id, message) }
 
+  // Each remote object in the heap has a registration, which is newer than any that was released.
+  claim every object, _ in @heap.entries { object.owner == @id or @registrations.has(object) }
+  claim every object, number in @registrations { number <= @last_number and object.owner != @id }
+  claim every object, number in @registrations {
+    @has_said(object.owner, :register(object, number))
+  }
+  claim every (object, number) in @unanswered_releases { @has_ended(object, number) }
+
+  // However late a message comes, and however often, it's still true.
+  claim every envelope: Envelope {
+    if @said.has(envelope) {
+      envelope.from == @id and @stands_by(envelope.to, envelope.message)
+    }
+  }
+
   // A trace counts only the answers and confirmations that were sent for it.
   claim every number, tracing in @traces {
     every place, sighting in tracing.sighted { @was_told_of(number, place, sighting) }
@@ -199,17 +214,21 @@ fn Node.accept(edit self, object: ObjectId, transfer: Transfer) {
 }
 
 fn Node.register(edit self, object: ObjectId) {
+  proved require not @heap.entries.has(object)
+
   if object.owner == @id {
     panic("an object was freed while a reference to it was in transit")
   }
 
   number = @next_number()
+  @post(object.owner, :register(object, number))
   @registrations[object] = number
   @owed_receipts[object] = Set()
-  @post(object.owner, :register(object, number))
 }
 
 fn Node.release(edit self, object: ObjectId) {
+  proved require not @heap.entries.has(object)
+
   number = @registrations.swap_remove(object) else panic("each remote object is registered")
   @unanswered_releases.add((object, number))
   @post(object.owner, :release(object, number))
@@ -235,6 +254,7 @@ fn Node.settle(edit self) {
 
 fn Node.post(edit self, to: NodeId, take message: Message) {
   proved require @may_say(to, message)
+  proved require @stands_by(to, message)
 
   @said = proof_only(@said.with_key(Envelope { from: @id, to, message }))
   if to == @id {

@@ -19,6 +19,10 @@ spec fn Node.was_told_of(self, number: Int, place: Place, sighting: Sighting) ->
 // What has to be true of a node as it sends each kind of message.
 spec fn Node.may_say(self, to: NodeId, message: Message) -> Bool {
   match message {
+    // A registration repeats the current one, or has a higher number than all before it.
+    :register(object, number) => @registrations.get(object) == number or every earlier: Int {
+      if @has_said(to, :register(object, earlier)) { earlier < number }
+    }
     :answer(_, findings) => every (object, finding) in findings {
       finding == probes.inspect(@heap, Place { node: @id, object })
     }
@@ -41,4 +45,19 @@ spec fn Node.may_say(self, to: NodeId, message: Message) -> Bool {
     }
     else => true
   }
+}
+
+// What stays true of a node for good, once it has sent a message.
+spec fn Node.stands_by(self, to: NodeId, message: Message) -> Bool {
+  match message {
+    :register(object, number) => to == object.owner and number <= @last_number
+    :release(object, number) => to == object.owner and @has_ended(object, number)
+    else => true
+  }
+}
+
+// Whether the node made this registration, and has either none or a newer one now.
+spec fn Node.has_ended(self, object: ObjectId, number: Int) -> Bool {
+  @has_said(object.owner, :register(object, number))
+    and not (@registrations.get(object) is some(current) and current <= number)
 }
