@@ -132,7 +132,7 @@ spec fn only_loses_fields(before: Heap, after: Heap) -> Bool {
 // Removes objects that a trace has found dead, and returns those that hadn't gone already.
 pub fn Heap.free_dead(edit self, objects: [ObjectId]) -> List<ObjectId> {
   claim every object, _ in old @entries { @entries.has(object) or objects.has(object) }
-  claim every object, _ in @entries { (old @entries).has(object) }
+  claim leaves_the_rest_alone(old self, self)
 
   var removed = List<ObjectId>()
   for object in objects {
@@ -147,6 +147,15 @@ pub fn Heap.free_dead(edit self, objects: [ObjectId]) -> List<ObjectId> {
   }
 
   removed
+}
+
+spec fn leaves_the_rest_alone(before: Heap, after: Heap) -> Bool {
+  every object, entry in after.entries {
+    before.entries.get(object) is some(was)
+      and entry.is_held == was.is_held
+      and entry.transfers == was.transfers
+      and identical(entry.holders, was.holders)
+  }
 }
 
 // Removes the entries that nothing needs any more, and returns their objects.

@@ -6,9 +6,12 @@ import ./ids { NodeId }
 
 // The newest registration that the owner has heard of. It's kept after its release, so that a late
 // copy of it can't list the holder again.
-data Listing { number: Int, is_released: Bool }
+pub data Listing { number: Int, is_released: Bool }
 
-pub type Holders { listings: Map<NodeId, Listing> = Map(), listed: Set<NodeId> = Set() }
+pub type Holders {
+  pub readonly listings: Map<NodeId, Listing> = Map(),
+  listed: Set<NodeId> = Set(),
+}
   claim every node: NodeId {
     @listed.has(node) == (@listings.get(node) is some(listing) and not listing.is_released)
   }
@@ -30,7 +33,7 @@ pub fn Holders.nodes(self) -> List<NodeId> {
 }
 
 // Whether the owner has heard of this registration or a later one, or of the release of either.
-fn Holders.has_heard_of(self, node: NodeId, number: Int) -> Bool {
+pub fn Holders.has_heard_of(self, node: NodeId, number: Int) -> Bool {
   @listings.get(node) is some(listing) and listing.number >= number
 }
 

@@ -3,7 +3,7 @@
 // A reference is protected all the way from one program to another. The sender's entry stays
 // anchored until it gets a receipt, and the receiver sends that only when the owner has listed it,
 // or when it has no more use for the reference.
-part node_rules, node_tracing
+part node_rules, node_safety, node_tracing
 
 import ./arrivals { Arrivals }
 import ./heap { Heap }
@@ -60,6 +60,18 @@ pub type Node {
     @has_said(object.owner, :register(object, number))
   }
   claim every (object, number) in @unanswered_releases { @has_ended(object, number) }
+
+  // A registration counts as unanswered until the owner has answered that very one.
+  claim every object, number in @registrations {
+    @owed_receipts.has(object) or @has_heard(object.owner, :registered(object, number))
+  }
+
+  // Only a holder's own release takes it off a list.
+  claim every object, entry in @heap.entries {
+    every holder, listing in entry.holders.listings {
+      if listing.is_released { @has_heard(holder, :release(object, listing.number)) }
+    }
+  }
 
   // However late a message comes, and however often, it's still true.
   claim every envelope: Envelope {
@@ -155,7 +167,8 @@ fn Node.handle(edit self, from: NodeId, message: Message) {
       @heap.hear(object, Notice { node: from, number, is_release: false })
       @post(from, :registered(object, number))
     }
-    :registered(object, number) => if @registrations.get(object) == number {
+    :registered(object, number) => if from == object.owner
+        and @registrations.get(object) == number {
       @send_receipts(object)
     }
     :release(object, number) => {
@@ -236,6 +249,10 @@ fn Node.release(edit self, object: ObjectId) {
 }
 
 fn Node.send_receipts(edit self, object: ObjectId) {
+  proved require if @registrations.get(object) is some(number) {
+    @has_heard(object.owner, :registered(object, number))
+  }
+
   owed = @owed_receipts.swap_remove(object) else return
   for transfer in owed { @post(transfer.peer, :receipt(transfer.number)) }
 }

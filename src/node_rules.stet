@@ -51,6 +51,10 @@ spec fn Node.may_say(self, to: NodeId, message: Message) -> Bool {
 spec fn Node.stands_by(self, to: NodeId, message: Message) -> Bool {
   match message {
     :register(object, number) => to == object.owner and number <= @last_number
+    :registered(object, number) => (@heap.entries.get(object) is some(entry)
+        and entry.holders.has_heard_of(to, number))
+      or @has_heard_release(to, object, number)
+      or @was_told_to_free(object)
     :release(object, number) => to == object.owner and @has_ended(object, number)
     else => true
   }
@@ -60,4 +64,21 @@ spec fn Node.stands_by(self, to: NodeId, message: Message) -> Bool {
 spec fn Node.has_ended(self, object: ObjectId, number: Int) -> Bool {
   @has_said(object.owner, :register(object, number))
     and not (@registrations.get(object) is some(current) and current <= number)
+}
+
+// Whether the holder has released this registration or a later one.
+spec fn Node.has_heard_release(self, holder: NodeId, object: ObjectId, number: Int) -> Bool {
+  any later: Int {
+    later >= number and @has_heard(holder, :release(object, later))
+  }
+}
+
+spec fn Node.was_told_to_free(self, object: ObjectId) -> Bool {
+  any envelope: Envelope {
+    @heard.has(envelope) and envelope.message is :free(_, objects) and objects.has(object)
+  }
+}
+
+spec fn Node.lists(self, holder: NodeId, object: ObjectId) -> Bool {
+  @heap.entries.get(object) is some(entry) and entry.holders.has(holder)
 }
