@@ -52,6 +52,10 @@ pub fn Heap.has_field(self, from: ObjectId, to: ObjectId) -> Bool {
   @entries.get(from) is some(entry) and entry.fields.has(to)
 }
 
+pub spec fn Heap.transfer_count(self, object: ObjectId) -> Int {
+  if @entries.get(object) is some(entry) { entry.transfers } else { 0 }
+}
+
 // Gives the entry a new version, so that a trace can tell that it has changed.
 fn Heap.touch(edit self, object: ObjectId) {
   @last_version += 1
@@ -60,6 +64,7 @@ fn Heap.touch(edit self, object: ObjectId) {
 
 pub fn Heap.hold(edit self, object: ObjectId) {
   claim @is_held(object)
+  claim every other: ObjectId { @transfer_count(other) == (old self).transfer_count(other) }
 
   if not @entries.has(object) { @entries[object] = Entry { version: @last_version } }
   @touch(object)
@@ -78,6 +83,10 @@ pub fn Heap.begin_transfer(edit self, object: ObjectId) {
 }
 
 pub fn Heap.end_transfer(edit self, object: ObjectId) {
+  claim every other: ObjectId {
+    @transfer_count(other) == (old self).transfer_count(other) - if other == object { 1 } else { 0 }
+  }
+
   @touch(object)
   @entries[object].transfers -= 1
   @loosened.push(object)

@@ -53,6 +53,13 @@ pub type Node {
   claim every envelope in @output.envelopes { @said.has(envelope) }
   claim every message in @to_self { @has_said(@id, message) }
 
+  // Each reference that has no receipt yet anchors its object, and has a number of its own.
+  claim every object: ObjectId {
+    @transfers.values().count(sent => sent == object) == @heap.transfer_count(object)
+  }
+
+  claim every transfer, _ in @transfers { transfer.number < @sent_count(transfer.peer) }
+
   // Each remote object in the heap has a registration, which is newer than any that was released.
   claim every object, _ in @heap.entries { object.owner == @id or @registrations.has(object) }
   claim every object, number in @registrations { number <= @last_number and object.owner != @id }
@@ -64,6 +71,10 @@ pub type Node {
   // A registration counts as unanswered until the owner has answered that very one.
   claim every object, number in @registrations {
     @owed_receipts.has(object) or @has_heard(object.owner, :registered(object, number))
+  }
+
+  claim every object, owed in @owed_receipts {
+    every transfer in owed { @has_arrived(object, transfer) }
   }
 
   // Only a holder's own release takes it off a list.
@@ -132,12 +143,14 @@ pub fn Node.send(edit self, object: ObjectId, to: NodeId) {
   require to != @id
 
   @check_held(object)
-  number = @sent_counts.get(to) else 0
+  number = @sent_count(to)
   @sent_counts[to] = number + 1
   @heap.begin_transfer(object)
   @transfers[Transfer { peer: to, number }] = object
   @post(to, :reference(object, number))
 }
+
+fn Node.sent_count(self, to: NodeId) -> Int { @sent_counts.get(to) else 0 }
 
 fn Node.check_held(self, object: ObjectId) {
   if not @heap.is_held(object) { fail Refusal.not_held(@id, object) }
@@ -159,9 +172,7 @@ fn Node.handle(edit self, from: NodeId, message: Message) {
   @heard = proof_only(@heard.with_key(Envelope { from, to: @id, message }))
   match message {
     :reference(object, number) => @accept(object, Transfer { peer: from, number })
-    :receipt(number) => if @transfers.swap_remove(Transfer { peer: from, number }) is some(object) {
-      @heap.end_transfer(object)
-    }
+    :receipt(number) => @end_transfer(Transfer { peer: from, number })
     // A registration for an object that has gone was released before it got here.
     :register(object, number) => if @heap.entries.has(object) {
       @heap.hear(object, Notice { node: from, number, is_release: false })
@@ -185,7 +196,7 @@ fn Node.handle(edit self, from: NodeId, message: Message) {
       some(object) => @post(from, :changed(number, object))
       none => @post(from, :confirm(number))
     }
-    :confirm(number) => @update_trace(number, tracing => tracing.confirm(from))
+    :confirm(number) => @note_confirmation(from, number)
     :changed(number, object) =>
       @update_trace(number, tracing => tracing.stop(:changed, Place { node: from, object }))
     :free(suspect, objects) => for object in @heap.free_dead(objects) {
@@ -214,16 +225,34 @@ pub fn Node.has_received(self, transfer: Transfer) -> Bool {
 }
 
 fn Node.accept(edit self, object: ObjectId, transfer: Transfer) {
-  if @arrivals.get_or_insert(transfer.peer, Arrivals.new()).add(transfer.number) {
-    if not @heap.entries.has(object) { @register(object) }
-    @heap.hold(object)
-  }
+  proved require @has_heard(transfer.peer, :reference(object, transfer.number))
+
+  if @arrivals.get_or_insert(transfer.peer, Arrivals.new()).add(transfer.number) { @hold(object) }
+
+  @acknowledge(object, transfer)
+}
+
+fn Node.hold(edit self, object: ObjectId) {
+  if not @heap.entries.has(object) { @register(object) }
+  @heap.hold(object)
+}
+
+// Sends the receipt for a reference, unless that has to wait for a registration's answer.
+fn Node.acknowledge(edit self, object: ObjectId, transfer: Transfer) {
+  proved require @has_arrived(object, transfer)
 
   if edit @owed_receipts.get(object) is some(owed) {
     owed.add(transfer)
   } else {
     @post(transfer.peer, :receipt(transfer.number))
   }
+}
+
+fn Node.end_transfer(edit self, transfer: Transfer) {
+  proved require @has_heard(transfer.peer, :receipt(transfer.number))
+
+  object = @transfers.swap_remove(transfer) else return
+  @heap.end_transfer(object)
 }
 
 fn Node.register(edit self, object: ObjectId) {
@@ -249,9 +278,7 @@ fn Node.release(edit self, object: ObjectId) {
 }
 
 fn Node.send_receipts(edit self, object: ObjectId) {
-  proved require if @registrations.get(object) is some(number) {
-    @has_heard(object.owner, :registered(object, number))
-  }
+  proved require @needs_no_protection(object)
 
   owed = @owed_receipts.swap_remove(object) else return
   for transfer in owed { @post(transfer.peer, :receipt(transfer.number)) }

@@ -19,6 +19,11 @@ spec fn Node.was_told_of(self, number: Int, place: Place, sighting: Sighting) ->
 // What has to be true of a node as it sends each kind of message.
 spec fn Node.may_say(self, to: NodeId, message: Message) -> Bool {
   match message {
+    :reference(object, number) => @transfers.get(Transfer { peer: to, number }) == object
+    // A receipt waits until the owner has listed the node, or the node has let go.
+    :receipt(number) => any object: ObjectId {
+      @has_heard(to, :reference(object, number)) and @needs_no_protection(object)
+    }
     // A registration repeats the current one, or has a higher number than all before it.
     :register(object, number) => @registrations.get(object) == number or every earlier: Int {
       if @has_said(to, :register(object, earlier)) { earlier < number }
@@ -50,6 +55,15 @@ spec fn Node.may_say(self, to: NodeId, message: Message) -> Bool {
 // What stays true of a node for good, once it has sent a message.
 spec fn Node.stands_by(self, to: NodeId, message: Message) -> Bool {
   match message {
+    :reference(object, number) => number < @sent_count(to)
+      and match @transfers.get(Transfer { peer: to, number }) {
+        some(protected) => protected == object
+        none => @has_heard(to, :receipt(number))
+      }
+      and every other: ObjectId {
+        if @has_said(to, :reference(other, number)) { other == object }
+      }
+    :receipt(number) => @has_received(Transfer { peer: to, number })
     :register(object, number) => to == object.owner and number <= @last_number
     :registered(object, number) => (@heap.entries.get(object) is some(entry)
         and entry.holders.has_heard_of(to, number))
@@ -81,4 +95,15 @@ spec fn Node.was_told_to_free(self, object: ObjectId) -> Bool {
 
 spec fn Node.lists(self, holder: NodeId, object: ObjectId) -> Bool {
   @heap.entries.get(object) is some(entry) and entry.holders.has(holder)
+}
+
+// A node has no registration for an object that it owns, or has let go of.
+spec fn Node.needs_no_protection(self, object: ObjectId) -> Bool {
+  if @registrations.get(object) is some(number) {
+    @has_heard(object.owner, :registered(object, number))
+  }
+}
+
+spec fn Node.has_arrived(self, object: ObjectId, transfer: Transfer) -> Bool {
+  @has_received(transfer) and @has_heard(transfer.peer, :reference(object, transfer.number))
 }

@@ -43,6 +43,12 @@ fn Node.note_answer(edit self, from: NodeId, number: Int, findings: [(ObjectId, 
   @update_trace(number, tracing => tracing.note_all(from, findings))
 }
 
+fn Node.note_confirmation(edit self, from: NodeId, number: Int) {
+  proved require @has_heard(from, :confirm(number))
+
+  @update_trace(number, tracing => tracing.confirm(from))
+}
+
 pub fn Node.begin_trace(edit self, suspect: ObjectId) {
   require suspect.owner == @id
 
