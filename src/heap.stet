@@ -35,6 +35,10 @@ pub type Heap {
   claim every _, entry in @entries { entry.version <= @last_version }
   claim every method { changes_have_new_versions(old self, self) }
 
+  claim every pub method except [begin_transfer, end_transfer] {
+    every other: ObjectId { @transfer_count(other) == (old self).transfer_count(other) }
+  }
+
 spec fn changes_have_new_versions(before: Heap, after: Heap) -> Bool {
   after.last_version >= before.last_version and every object, entry in after.entries {
     entry.version > before.last_version
@@ -64,7 +68,6 @@ fn Heap.touch(edit self, object: ObjectId) {
 
 pub fn Heap.hold(edit self, object: ObjectId) {
   claim @is_held(object)
-  claim every other: ObjectId { @transfer_count(other) == (old self).transfer_count(other) }
 
   if not @entries.has(object) { @entries[object] = Entry { version: @last_version } }
   @touch(object)

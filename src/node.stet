@@ -48,6 +48,9 @@ pub type Node {
   // Every message that it has ever sent, and every one that it has been given.
   said: ProofOnly<SpecSet<Envelope>> = proof_only(SpecSet<Envelope>()),
   heard: ProofOnly<SpecSet<Envelope>> = proof_only(SpecSet<Envelope>()),
+  // What it had heard when it first sent each reference.
+  heard_before: ProofOnly<SpecMap<Transfer, SpecSet<Envelope>>> =
+    proof_only(SpecMap<Transfer, SpecSet<Envelope>>()),
 }
   // Nothing leaves the node except by `post`, which has the rules for each kind of message.
   claim every envelope in @output.envelopes { @said.has(envelope) }
@@ -75,6 +78,11 @@ pub type Node {
 
   claim every object, owed in @owed_receipts {
     every transfer in owed { @has_arrived(object, transfer) }
+  }
+
+  // Until then, the reference that brought the object here gets no receipt.
+  claim every object, owed in @owed_receipts {
+    any transfer in owed { @relies_on(object, transfer) }
   }
 
   // Only a holder's own release takes it off a list.
@@ -144,9 +152,11 @@ pub fn Node.send(edit self, object: ObjectId, to: NodeId) {
 
   @check_held(object)
   number = @sent_count(to)
+  transfer = Transfer { peer: to, number }
   @sent_counts[to] = number + 1
   @heap.begin_transfer(object)
-  @transfers[Transfer { peer: to, number }] = object
+  @transfers[transfer] = object
+  @heard_before = proof_only(@heard_before.with_entry(transfer, @heard))
   @post(to, :reference(object, number))
 }
 
@@ -227,13 +237,17 @@ pub fn Node.has_received(self, transfer: Transfer) -> Bool {
 fn Node.accept(edit self, object: ObjectId, transfer: Transfer) {
   proved require @has_heard(transfer.peer, :reference(object, transfer.number))
 
-  if @arrivals.get_or_insert(transfer.peer, Arrivals.new()).add(transfer.number) { @hold(object) }
+  if @arrivals.get_or_insert(transfer.peer, Arrivals.new()).add(transfer.number) {
+    @hold(object, transfer)
+  }
 
   @acknowledge(object, transfer)
 }
 
-fn Node.hold(edit self, object: ObjectId) {
-  if not @heap.entries.has(object) { @register(object) }
+fn Node.hold(edit self, object: ObjectId, transfer: Transfer) {
+  proved require @has_arrived(object, transfer) and @withholds_receipt(object, transfer)
+
+  if not @heap.entries.has(object) { @register(object, transfer) }
   @heap.hold(object)
 }
 
@@ -255,7 +269,8 @@ fn Node.end_transfer(edit self, transfer: Transfer) {
   @heap.end_transfer(object)
 }
 
-fn Node.register(edit self, object: ObjectId) {
+fn Node.register(edit self, object: ObjectId, transfer: Transfer) {
+  proved require @has_arrived(object, transfer) and @withholds_receipt(object, transfer)
   proved require not @heap.entries.has(object)
 
   if object.owner == @id {
@@ -265,7 +280,7 @@ fn Node.register(edit self, object: ObjectId) {
   number = @next_number()
   @post(object.owner, :register(object, number))
   @registrations[object] = number
-  @owed_receipts[object] = Set()
+  @owed_receipts[object] = Set.of([transfer])
 }
 
 fn Node.release(edit self, object: ObjectId) {

@@ -22,7 +22,9 @@ spec fn Node.may_say(self, to: NodeId, message: Message) -> Bool {
     :reference(object, number) => @transfers.get(Transfer { peer: to, number }) == object
     // A receipt waits until the owner has listed the node, or the node has let go.
     :receipt(number) => any object: ObjectId {
-      @has_heard(to, :reference(object, number)) and @needs_no_protection(object)
+      @has_heard(to, :reference(object, number))
+        and @needs_no_protection(object)
+        and not @owed_receipts.has(object)
     }
     // A registration repeats the current one, or has a higher number than all before it.
     :register(object, number) => @registrations.get(object) == number or every earlier: Int {
@@ -106,4 +108,29 @@ spec fn Node.needs_no_protection(self, object: ObjectId) -> Bool {
 
 spec fn Node.has_arrived(self, object: ObjectId, transfer: Transfer) -> Bool {
   @has_received(transfer) and @has_heard(transfer.peer, :reference(object, transfer.number))
+}
+
+// A sender that used one number for two objects could get the receipt for the other. None does.
+spec fn Node.withholds_receipt(self, object: ObjectId, transfer: Transfer) -> Bool {
+  not @has_said(transfer.peer, :receipt(transfer.number)) or any other: ObjectId {
+    other != object and @has_heard(transfer.peer, :reference(other, transfer.number))
+  }
+}
+
+// The sender of this reference has to go on protecting the object, and isn't relying on this node
+// in turn, since the reference came before any that this node is protecting.
+spec fn Node.relies_on(self, object: ObjectId, transfer: Transfer) -> Bool {
+  @withholds_receipt(object, transfer) and every later, sent in @transfers {
+    if sent == object {
+      @heard_before.get(later) is some(heard) and heard.has(@incoming(object, transfer))
+    }
+  }
+}
+
+spec fn Node.incoming(self, object: ObjectId, transfer: Transfer) -> Envelope {
+  Envelope { from: transfer.peer, to: @id, message: :reference(object, transfer.number) }
+}
+
+spec fn Node.outgoing(self, object: ObjectId, transfer: Transfer) -> Envelope {
+  Envelope { from: @id, to: transfer.peer, message: :reference(object, transfer.number) }
 }

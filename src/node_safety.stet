@@ -29,3 +29,123 @@ pub proof fn a_holder_stays_listed(nodes: Map<NodeId, Node>, holder: NodeId, obj
   prove owner.has_said(holder, :registered(object, number))
   prove not owner.has_heard_release(holder, object, number)
 }
+
+// And that messages could be given times, at which each was first sent: a reference is later than
+// all that its sender had heard by then.
+spec fn is_causal(nodes: Map<NodeId, Node>, times: SpecMap<Envelope, Size>) -> Bool {
+  every _, node in nodes {
+    every transfer, object in node.transfers {
+      every earlier: Envelope {
+        if node.heard_before.get(transfer) is some(heard) and heard.has(earlier) {
+          time_of(earlier, times) < time_of(node.outgoing(object, transfer), times)
+        }
+      }
+    }
+  }
+}
+
+spec fn time_of(envelope: Envelope, times: SpecMap<Envelope, Size>) -> Size {
+  times.get(envelope) else 0
+}
+
+spec fn only_a_verdict_frees(nodes: Map<NodeId, Node>, object: ObjectId) -> Bool {
+  nodes.get(object.owner) is some(owner)
+    and (owner.heap.entries.has(object) or owner.was_told_to_free(object))
+}
+
+// The reference whose sender is protecting the object for this node, if it isn't listed yet.
+spec fn Node.source_of(self, object: ObjectId) -> Transfer? {
+  (try @owed_receipts.get(object)).keys().first_where(transfer => @relies_on(object, transfer))
+}
+
+// A node with an entry is the owner, or is listed, or relies on a sender that has an entry too.
+// That sender's reference is older, so going from sender to sender has to end at one of the first
+// two.
+proof fn an_entry_keeps_its_object(
+  nodes: Map<NodeId, Node>,
+  times: SpecMap<Envelope, Size>,
+  holder: NodeId,
+  object: ObjectId,
+) {
+  require is_unforged(nodes), is_causal(nodes, times)
+  require nodes.has(holder), nodes[holder].heap.entries.has(object)
+  decreases if nodes[holder].source_of(object) is some(source) {
+    1 + time_of(nodes[holder].incoming(object, source), times)
+  } else {
+    0
+  }
+
+  claim only_a_verdict_frees(nodes, object)
+
+  if nodes[holder].source_of(object) is some(source) {
+    the_sender_protects(nodes, holder, object, source)
+    sender = nodes[source.peer]
+    prove sender.transfers.values().has(object)
+    prove sender.heap.transfer_count(object) > 0
+    prove if sender.source_of(object) is some(older) {
+      time_of(sender.incoming(object, older), times)
+        < time_of(nodes[holder].incoming(object, source), times)
+    }
+
+    an_entry_keeps_its_object(nodes, times, source.peer, object)
+  } else if holder != object.owner {
+    a_holder_stays_listed(nodes, holder, object)
+  }
+}
+
+proof fn the_sender_protects(
+  nodes: Map<NodeId, Node>,
+  holder: NodeId,
+  object: ObjectId,
+  source: Transfer,
+) {
+  require is_unforged(nodes), nodes.has(holder)
+  require nodes[holder].has_arrived(object, source), nodes[holder].withholds_receipt(object, source)
+  claim nodes.get(source.peer) is some(sender)
+    and sender.transfers.get(Transfer { peer: holder, number: source.number }) == object
+
+  prove nodes.has(source.peer)
+  prove nodes[source.peer].has_said(holder, :reference(object, source.number))
+  prove not nodes[holder].has_said(source.peer, :receipt(source.number))
+  prove not nodes[source.peer].has_heard(holder, :receipt(source.number))
+}
+
+// Unless a trace's verdict names it, an object isn't freed while a program on any node holds it, or
+// an object on any node has a field for it.
+pub proof fn what_is_in_use_stays(
+  nodes: Map<NodeId, Node>,
+  times: SpecMap<Envelope, Size>,
+  holder: NodeId,
+  object: ObjectId,
+) {
+  require is_unforged(nodes), is_causal(nodes, times), nodes.has(holder)
+  require nodes[holder].heap.is_held(object)
+    or any from: ObjectId { nodes[holder].heap.has_field(from, object) }
+  claim only_a_verdict_frees(nodes, object)
+
+  an_entry_keeps_its_object(nodes, times, holder, object)
+}
+
+// Nor while a reference to it has been sent, and hasn't arrived.
+pub proof fn what_is_in_transit_stays(
+  nodes: Map<NodeId, Node>,
+  times: SpecMap<Envelope, Size>,
+  from: NodeId,
+  to: NodeId,
+  object: ObjectId,
+  number: Int,
+) {
+  require is_unforged(nodes), is_causal(nodes, times), nodes.has(from), nodes.has(to)
+  require nodes[from].has_said(to, :reference(object, number))
+  require not nodes[to].has_received(Transfer { peer: from, number })
+  claim only_a_verdict_frees(nodes, object)
+
+  prove not nodes[to].has_said(from, :receipt(number))
+  prove not nodes[from].has_heard(to, :receipt(number))
+
+  prove nodes[from].transfers.get(Transfer { peer: to, number }) == object
+  prove nodes[from].transfers.values().has(object)
+  prove nodes[from].heap.transfer_count(object) > 0
+
+  an_entry_keeps_its_object(nodes, times, from, object)
+}
