@@ -34,7 +34,7 @@ pub type Node {
   output: Output = Output {},
   to_self: Deque<Message> = Deque(),
 
-  sent_counts: Map<NodeId, Int> = Map(),
+  sent_counts: Map<NodeId, Size> = Map(),
   pub readonly transfers: Map<Transfer, ObjectId> = Map(),  // sent, with no receipt yet
   arrivals: Map<NodeId, Arrivals> = Map(),
 
@@ -52,7 +52,7 @@ pub type Node {
   heard_before: ProofOnly<SpecMap<Transfer, SpecSet<Envelope>>> =
     proof_only(SpecMap<Transfer, SpecSet<Envelope>>()),
 }
-  // Nothing leaves the node except by `post`, which has the rules for each kind of message.
+  // All that leaves the node has been through `post`, which has the rules for each kind of message.
   claim every envelope in @output.envelopes { @said.has(envelope) }
   claim every message in @to_self { @has_said(@id, message) }
 
@@ -61,7 +61,7 @@ pub type Node {
     @transfers.values().count(sent => sent == object) == @heap.transfer_count(object)
   }
 
-  claim every transfer, _ in @transfers { transfer.number < @sent_count(transfer.peer) }
+  claim every transfer, _ in @transfers { 0 <= transfer.number < @sent_count(transfer.peer) }
 
   // Each remote object in the heap has a registration, which is newer than any that was released.
   claim every object, _ in @heap.entries { object.owner == @id or @registrations.has(object) }
@@ -98,6 +98,14 @@ pub type Node {
       envelope.from == @id and @stands_by(envelope.to, envelope.message)
     }
   }
+
+  // It forgets nothing that it has said, and hears only what it's given or says to itself.
+  // `receive` and `handle` have their own claims, and `update_trace` is proved where it's called.
+  claim every method except [receive, handle, update_trace] {
+    keeps_a_true_history(old self, self, none)
+  }
+
+  claim every number, _ in @traces { number <= @last_number }
 
   // A trace counts only the answers and confirmations that were sent for it.
   claim every number, tracing in @traces {
@@ -160,7 +168,7 @@ pub fn Node.send(edit self, object: ObjectId, to: NodeId) {
   @post(to, :reference(object, number))
 }
 
-fn Node.sent_count(self, to: NodeId) -> Int { @sent_counts.get(to) else 0 }
+fn Node.sent_count(self, to: NodeId) -> Size { @sent_counts.get(to) else 0 }
 
 fn Node.check_held(self, object: ObjectId) {
   if not @heap.is_held(object) { fail Refusal.not_held(@id, object) }
@@ -174,11 +182,15 @@ fn Node.check_field(self, from: ObjectId, to: ObjectId) {
 // What the node does for the network and its timer.
 
 pub fn Node.receive(edit self, from: NodeId, message: Message) {
+  claim keeps_a_true_history(old self, self, Envelope { from, to: @id, message })
+
   @handle(from, message)
   @settle()
 }
 
 fn Node.handle(edit self, from: NodeId, message: Message) {
+  claim keeps_a_true_history(old self, self, Envelope { from, to: @id, message })
+
   @heard = proof_only(@heard.with_key(Envelope { from, to: @id, message }))
   match message {
     :reference(object, number) => @accept(object, Transfer { peer: from, number })
@@ -236,6 +248,9 @@ pub fn Node.has_received(self, transfer: Transfer) -> Bool {
 
 fn Node.accept(edit self, object: ObjectId, transfer: Transfer) {
   proved require @has_heard(transfer.peer, :reference(object, transfer.number))
+
+  // No node sends a negative number, as `stands_by` says.
+  claim if transfer.number >= 0 and not (old self).has_received(transfer) { @heap.is_held(object) }
 
   if @arrivals.get_or_insert(transfer.peer, Arrivals.new()).add(transfer.number) {
     @hold(object, transfer)

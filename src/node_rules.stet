@@ -9,6 +9,15 @@ spec fn Node.has_heard(self, from: NodeId, message: Message) -> Bool {
   @heard.has(Envelope { from, to: @id, message })
 }
 
+spec fn keeps_a_true_history(before: Node, after: Node, given: Envelope?) -> Bool {
+  after.id == before.id and every envelope: Envelope {
+    (after.said.has(envelope) or not before.said.has(envelope))
+      and if after.heard.has(envelope) {
+        before.heard.has(envelope) or envelope == given or after.said.has(envelope)
+      }
+  }
+}
+
 spec fn Node.was_told_of(self, number: Int, place: Place, sighting: Sighting) -> Bool {
   any findings: List<(ObjectId, Finding)> {
     @has_heard(place.node, :answer(number, findings))
@@ -57,7 +66,8 @@ spec fn Node.may_say(self, to: NodeId, message: Message) -> Bool {
 // What stays true of a node for good, once it has sent a message.
 spec fn Node.stands_by(self, to: NodeId, message: Message) -> Bool {
   match message {
-    :reference(object, number) => number < @sent_count(to)
+    // The object is protected until a receipt comes, and no other is sent with that number.
+    :reference(object, number) => 0 <= number < @sent_count(to)
       and match @transfers.get(Transfer { peer: to, number }) {
         some(protected) => protected == object
         none => @has_heard(to, :receipt(number))
@@ -67,11 +77,13 @@ spec fn Node.stands_by(self, to: NodeId, message: Message) -> Bool {
       }
     :receipt(number) => @has_received(Transfer { peer: to, number })
     :register(object, number) => to == object.owner and number <= @last_number
+    // The owner remembers the registration, until a release or a verdict lets the object go.
     :registered(object, number) => (@heap.entries.get(object) is some(entry)
         and entry.holders.has_heard_of(to, number))
       or @has_heard_release(to, object, number)
       or @was_told_to_free(object)
     :release(object, number) => to == object.owner and @has_ended(object, number)
+    :recheck(number, _) => number <= @last_number
     else => true
   }
 }

@@ -1,7 +1,7 @@
 // The harm that nodes must never do together, whatever the network loses, repeats or delays.
 part of node
 
-// All that's assumed of the network: a node is only given what another has sent to it.
+// Two things are assumed of the network. First, a node is only given what has been sent to it.
 spec fn is_unforged(nodes: Map<NodeId, Node>) -> Bool {
   every id, node in nodes {
     node.id == id and every envelope: Envelope {
@@ -12,26 +12,8 @@ spec fn is_unforged(nodes: Map<NodeId, Node>) -> Bool {
   }
 }
 
-// Once a holder's registration has been answered, the owner has the object and lists the holder,
-// for as long as the holder has the reference. No release can cancel that, but only a trace's
-// verdict.
-pub proof fn a_holder_stays_listed(nodes: Map<NodeId, Node>, holder: NodeId, object: ObjectId) {
-  require is_unforged(nodes), nodes.has(holder), holder != object.owner
-  require nodes[holder].heap.entries.has(object), not nodes[holder].owed_receipts.has(object)
-
-  claim nodes.get(object.owner) is some(owner)
-    and (owner.lists(holder, object) or owner.was_told_to_free(object))
-
-  number = nodes[holder].registrations[object]
-  prove nodes[holder].has_heard(object.owner, :registered(object, number))
-  prove nodes.has(object.owner)
-  owner = nodes[object.owner]
-  prove owner.has_said(holder, :registered(object, number))
-  prove not owner.has_heard_release(holder, object, number)
-}
-
-// And that messages could be given times, at which each was first sent: a reference is later than
-// all that its sender had heard by then.
+// Second, no message arrives before it's sent. So if `times` has when each was first sent, a
+// reference is later than all that its sender had heard by then.
 spec fn is_causal(nodes: Map<NodeId, Node>, times: SpecMap<Envelope, Size>) -> Bool {
   every _, node in nodes {
     every transfer, object in node.transfers {
@@ -48,9 +30,66 @@ spec fn time_of(envelope: Envelope, times: SpecMap<Envelope, Size>) -> Size {
   times.get(envelope) else 0
 }
 
-spec fn only_a_verdict_frees(nodes: Map<NodeId, Node>, object: ObjectId) -> Bool {
+spec fn is_kept_or_condemned(nodes: Map<NodeId, Node>, object: ObjectId) -> Bool {
   nodes.get(object.owner) is some(owner)
     and (owner.heap.entries.has(object) or owner.was_told_to_free(object))
+}
+
+// Once a holder's registration has been answered, the owner has the object and lists the holder,
+// for as long as the holder has the reference. Only a trace's verdict can end that.
+pub proof fn a_holder_stays_listed(nodes: Map<NodeId, Node>, holder: NodeId, object: ObjectId) {
+  require is_unforged(nodes), nodes.has(holder), holder != object.owner
+  require nodes[holder].heap.entries.has(object), not nodes[holder].owed_receipts.has(object)
+
+  claim nodes.get(object.owner) is some(owner)
+    and (owner.lists(holder, object) or owner.was_told_to_free(object))
+
+  number = nodes[holder].registrations[object]
+  prove nodes[holder].has_heard(object.owner, :registered(object, number))
+  prove nodes.has(object.owner)
+  owner = nodes[object.owner]
+  prove owner.has_said(holder, :registered(object, number))
+  prove not owner.has_heard_release(holder, object, number)
+}
+
+// Unless a trace's verdict names it, an object isn't freed while a program on any node holds it, or
+// an object on any node has a field for it.
+pub proof fn what_is_in_use_stays(
+  nodes: Map<NodeId, Node>,
+  times: SpecMap<Envelope, Size>,
+  holder: NodeId,
+  object: ObjectId,
+) {
+  require is_unforged(nodes), is_causal(nodes, times), nodes.has(holder)
+  require nodes[holder].heap.is_held(object)
+    or any from: ObjectId { nodes[holder].heap.has_field(from, object) }
+  claim is_kept_or_condemned(nodes, object)
+
+  an_entry_keeps_its_object(nodes, times, holder, object)
+}
+
+// Nor while a reference to it has been sent, and hasn't arrived.
+pub proof fn what_is_in_transit_stays(
+  nodes: Map<NodeId, Node>,
+  times: SpecMap<Envelope, Size>,
+  from: NodeId,
+  to: NodeId,
+  object: ObjectId,
+  number: Int,
+) {
+  require is_unforged(nodes), is_causal(nodes, times), nodes.has(from), nodes.has(to)
+  require nodes[from].has_said(to, :reference(object, number))
+  require not nodes[to].has_received(Transfer { peer: from, number })
+  claim is_kept_or_condemned(nodes, object)
+
+  prove not nodes[to].has_said(from, :receipt(number))
+  prove not nodes[from].has_heard(to, :receipt(number))
+
+  prove nodes[from].transfers.get(Transfer { peer: to, number }) == object
+  prove nodes[from].transfers.values().has(object)
+  prove nodes[from].heap.transfer_count(object) > 0
+
+  an_entry_keeps_its_object(nodes, times, from, object)
 }
 
 // The reference whose sender is protecting the object for this node, if it isn't listed yet.
@@ -75,7 +114,7 @@ proof fn an_entry_keeps_its_object(
     0
   }
 
-  claim only_a_verdict_frees(nodes, object)
+  claim is_kept_or_condemned(nodes, object)
 
   if nodes[holder].source_of(object) is some(source) {
     the_sender_protects(nodes, holder, object, source)
@@ -108,44 +147,4 @@ proof fn the_sender_protects(
   prove nodes[source.peer].has_said(holder, :reference(object, source.number))
   prove not nodes[holder].has_said(source.peer, :receipt(source.number))
   prove not nodes[source.peer].has_heard(holder, :receipt(source.number))
-}
-
-// Unless a trace's verdict names it, an object isn't freed while a program on any node holds it, or
-// an object on any node has a field for it.
-pub proof fn what_is_in_use_stays(
-  nodes: Map<NodeId, Node>,
-  times: SpecMap<Envelope, Size>,
-  holder: NodeId,
-  object: ObjectId,
-) {
-  require is_unforged(nodes), is_causal(nodes, times), nodes.has(holder)
-  require nodes[holder].heap.is_held(object)
-    or any from: ObjectId { nodes[holder].heap.has_field(from, object) }
-  claim only_a_verdict_frees(nodes, object)
-
-  an_entry_keeps_its_object(nodes, times, holder, object)
-}
-
-// Nor while a reference to it has been sent, and hasn't arrived.
-pub proof fn what_is_in_transit_stays(
-  nodes: Map<NodeId, Node>,
-  times: SpecMap<Envelope, Size>,
-  from: NodeId,
-  to: NodeId,
-  object: ObjectId,
-  number: Int,
-) {
-  require is_unforged(nodes), is_causal(nodes, times), nodes.has(from), nodes.has(to)
-  require nodes[from].has_said(to, :reference(object, number))
-  require not nodes[to].has_received(Transfer { peer: from, number })
-  claim only_a_verdict_frees(nodes, object)
-
-  prove not nodes[to].has_said(from, :receipt(number))
-  prove not nodes[from].has_heard(to, :receipt(number))
-
-  prove nodes[from].transfers.get(Transfer { peer: to, number }) == object
-  prove nodes[from].transfers.values().has(object)
-  prove nodes[from].heap.transfer_count(object) > 0
-
-  an_entry_keeps_its_object(nodes, times, from, object)
 }

@@ -53,6 +53,12 @@ pub fn Node.begin_trace(edit self, suspect: ObjectId) {
   require suspect.owner == @id
 
   number = @next_number()
+
+  // The number is new, so no other trace's confirmation can count for this one.
+  prove not @traces.has(number) and every envelope: Envelope {
+    if @said.has(envelope) and envelope.message is :recheck(earlier, _) { earlier < number }
+  }
+
   @traces[number] = Trace.new(suspect)
   @advance(number)
   @settle()
