@@ -82,12 +82,9 @@ pub proof fn what_is_in_transit_stays(
   require not nodes[to].has_received(Transfer { peer: from, number })
   claim is_kept_or_condemned(nodes, object)
 
+  // There can't have been a receipt, so the sender is still protecting it.
   prove not nodes[to].has_said(from, :receipt(number))
-  prove not nodes[from].has_heard(to, :receipt(number))
-
-  prove nodes[from].transfers.get(Transfer { peer: to, number }) == object
   prove nodes[from].transfers.values().has(object)
-  prove nodes[from].heap.transfer_count(object) > 0
 
   an_entry_keeps_its_object(nodes, times, from, object)
 }
@@ -143,8 +140,6 @@ proof fn the_sender_protects(
   claim nodes.get(source.peer) is some(sender)
     and sender.transfers.get(Transfer { peer: holder, number: source.number }) == object
 
-  prove nodes.has(source.peer)
   prove nodes[source.peer].has_said(holder, :reference(object, source.number))
   prove not nodes[holder].has_said(source.peer, :receipt(source.number))
-  prove not nodes[source.peer].has_heard(holder, :receipt(source.number))
 }

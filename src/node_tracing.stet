@@ -91,6 +91,16 @@ fn Node.ask(edit self, number: Int) {
   for node, objects in by_node(@traces[number].sighted.keys()) {
     versions =
       objects.map(object => (object, @traces[number].sighted[Place { node, object }].version))
+
+    // These steps keep the proof of the recheck's rule quick.
+    prove every place, _ in @traces[number].sighted {
+      if place.node == node { objects.has(place.object) }
+    }
+
+    prove every object in objects {
+      versions.has((object, @traces[number].sighted[Place { node, object }].version))
+    }
+
     @post(node, :recheck(number, versions))
   }
 }
