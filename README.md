@@ -47,13 +47,34 @@ In a collection, a node first surveys all its suspects with one set of probes, a
 src/node.stet has these rules, and src/cluster.stet joins nodes to the network.
 
 ## What's proved, and what's tested
-Proved, about one node's state:
+**Proved of all the nodes together** (src/node_safety.stet), whatever is lost, repeated or delayed:
+- Unless a trace's verdict names it, an object stays in its owner's memory while a program on any node holds it, an object on any node has a field for it, or a reference to it has been sent and hasn't arrived.
+- Once a holder's registration has been answered, the owner lists it for as long as it has the reference, or until a verdict names the object. No release cancels that.
+
+These assume that a node is only given messages that were sent to it earlier. That the simulated network keeps to that is only tested.
+
+**Proved of what a node sends** (src/node_rules.stet):
+- The sender of a reference protects the object until that reference's receipt comes.
+- A receipt waits until the owner has answered the receiver's current registration, unless the receiver is the owner or has let go.
+- A holder's registration numbers for an object rise. A release names a registration that the holder made and has ended, and never its current one or a later one.
+- Each finding in an answer is true when it's sent, and a trace counts only the sightings and confirmations that came with its number.
+- A recheck has every place that the trace saw at that node, with the version that it saw. A node confirms only if all the versions in such a recheck are still current.
+- `free` names only objects that a dead trace saw.
+
+**Proved of one node's state:**
 - Once a registration has arrived, its holder stays listed, whatever older releases arrive before or after it.
 - Without a trace's verdict, clearing out unused objects never removes one that the node's program holds, that it's protecting in transit, that has a listed holder, or that a remaining object of the node has a field for.
 - A trace ends as dead only if each place that its answers name has been answered for as not in use, and each node involved has confirmed since. One that hears of an object in use or a missing reference while it probes, is told of a change or gives up waiting has stopped for good.
 - A node's record of an object gets a new version whenever it changes, and a recheck passes only if the versions are the same.
 - If a dead trace's answers were all true at one moment, then at that moment no chain of fields and listed holders led to its objects from one that was held or being sent.
 
-That the messages put these pieces together correctly is only tested. Random programs run beside a plain model, on a network that loses, repeats and reorders messages, with traces overlapping. Nothing reachable may be freed at any step, exactly the garbage must be gone once the network mends, and each link of a chain must be real. Silent nodes, the script language and the report's wording are tested by examples.
+**Only tested:**
+- That a verdict names nothing reachable. The pieces above aren't joined into one proof that the answers were all true at one moment, and that the objects stay dead afterward. So "a reachable object is never freed" isn't proved of what traces free.
+- That a node passes each timeout and bad answer on to its trace, and what a silent node keeps alive.
+- That all garbage is freed once the network mends, and that the nodes then stop repeating messages. The proofs say when a message may be sent, and not that it is.
+- The report: each object is listed once, each link is real, and a chain is a shortest one from the first kind of anchor that reaches it.
+- The script language and the report's wording, by examples.
 
-Checked at run time: the program panics if a verdict names an object that its owner is using, or if a report finds that a freed object can be reached.
+Most of these are tested by random programs that run beside a plain model (src/cluster.tests), on a network that loses, repeats and reorders messages, with traces overlapping. Nothing reachable may be freed at any step. In some worlds nodes fall silent, and objects are made and collected amid the faults. Others have a hundred objects or more, so that references move during long traces whose answers come in parts.
+
+**Checked at run time:** the program panics if a verdict names an object that its owner is using, or if a report finds that a freed object can be reached.
