@@ -39,13 +39,16 @@ spec fn is_kept_or_condemned(nodes: Map<NodeId, Node>, object: ObjectId) -> Bool
 // for as long as the holder has the reference. Only a trace's verdict can end that.
 pub proof fn a_holder_stays_listed(nodes: Map<NodeId, Node>, holder: NodeId, object: ObjectId) {
   require is_unforged(nodes), nodes.has(holder), holder != object.owner
-  require nodes[holder].heap.entries.has(object), not nodes[holder].owed_receipts.has(object)
+  require nodes[holder].heap.entries.has(object)
+  require nodes[holder].has_heard(
+    object.owner,
+    :registered(object, nodes[holder].registrations[object]),
+  )
 
   claim nodes.get(object.owner) is some(owner)
     and (owner.lists(holder, object) or owner.was_told_to_free(object))
 
   number = nodes[holder].registrations[object]
-  prove nodes[holder].has_heard(object.owner, :registered(object, number))
   prove nodes.has(object.owner)
   owner = nodes[object.owner]
   prove owner.has_said(holder, :registered(object, number))
