@@ -226,3 +226,19 @@ test "a trace's messages are shown, and a repeated one does no harm" {
     a to b: release y #2
     """)
 }
+
+test "a loss that's ordered for a message that a silence takes doesn't strike a second one" {
+  script = """
+    nodes a b
+    new x at a
+    lose reference from a to b
+    silence b
+    send x from a to b
+    deliver
+    wake b
+    timeout
+    deliver
+    drop x at b
+    """
+  expect run(script).stop == none
+}
