@@ -44,8 +44,21 @@ pub fn Network.apply(edit self, fault: Fault) {
 
 // Takes the next message off the queue, and says what becomes of it.
 pub fn Network.next(edit self) -> (Envelope, Fate)? {
+  claim (result is none) == (old @queue).is_empty()
+
+  // An order to lose or repeat is spent on its route's next message, whatever else strikes that.
+  claim if result is some((next, _)) {
+    spends_one(old @to_lose, @to_lose, route_of(next))
+      and spends_one(old @to_duplicate, @to_duplicate, route_of(next))
+  }
+
+  // A message gets through unless a fault was ordered for it.
+  claim if result is some((next, fate)) {
+    (fate is :delivered) == not (old self).has_fault_on(route_of(next))
+  }
+
   envelope = try @queue.pop_front()
-  route = Route { kind: envelope.message.kind(), from: envelope.from, to: envelope.to }
+  route = route_of(envelope)
   if use_one(edit @to_duplicate, route) { @post(envelope) }
 
   if @silent.has(route.from) or @silent.has(route.to) { return (envelope, :lost) }
@@ -57,6 +70,21 @@ pub fn Network.next(edit self) -> (Envelope, Fate)? {
   edit held = @delayed.get(route) else return (envelope, :delivered)
   held.push(envelope)
   (envelope, :delayed)
+}
+
+fn route_of(envelope: Envelope) -> Route {
+  Route { kind: envelope.message.kind(), from: envelope.from, to: envelope.to }
+}
+
+spec fn Network.has_fault_on(self, route: Route) -> Bool {
+  @silent.has(route.from) or @silent.has(route.to) or @to_lose.has(route) or @delayed.has(route)
+}
+
+spec fn spends_one(before: Map<Route, Int>, after: Map<Route, Int>, spent: Route) -> Bool {
+  every route: Route {
+    (after.get(route) else 0)
+      == (before.get(route) else 0) - if route == spent and before.has(route) { 1 } else { 0 }
+  }
 }
 
 fn use_one(edit counts: Map<Route, Int>, route: Route) -> Bool {
