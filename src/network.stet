@@ -22,7 +22,7 @@ pub type Network {
   delayed: Map<Route, List<Envelope>> = Map(),
   to_lose: Map<Route, Int> = Map(),
   to_duplicate: Map<Route, Int> = Map(),
-  pub readonly single_losses: Int = 0,  // how many times `lose` has struck
+  pub readonly single_losses: Int = 0,  // how many messages were lost to `lose` alone
 }
 
 pub fn Network.new() -> Network { Network {} }
@@ -60,9 +60,10 @@ pub fn Network.next(edit self) -> (Envelope, Fate)? {
   envelope = try @queue.pop_front()
   route = route_of(envelope)
   if use_one(edit @to_duplicate, route) { @post(envelope) }
+  is_singled_out = use_one(edit @to_lose, route)
 
   if @silent.has(route.from) or @silent.has(route.to) { return (envelope, :lost) }
-  if use_one(edit @to_lose, route) {
+  if is_singled_out {
     @single_losses += 1
     return (envelope, :lost)
   }
