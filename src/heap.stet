@@ -39,6 +39,20 @@ pub type Heap {
     every other: ObjectId { @transfer_count(other) == (old self).transfer_count(other) }
   }
 
+  // Only the program changes what it holds, or the fields of an object that's still here.
+  claim every pub method except [hold, let_go] {
+    every other: ObjectId { @is_held(other) == (old self).is_held(other) }
+  }
+
+  claim every pub method except [link, unlink] { survivors_keep_fields(old self, self) }
+
+spec fn survivors_keep_fields(before: Heap, after: Heap) -> Bool {
+  every source: ObjectId, target: ObjectId {
+    after.has_field(source, target)
+      == (after.entries.has(source) and before.has_field(source, target))
+  }
+}
+
 spec fn changes_have_new_versions(before: Heap, after: Heap) -> Bool {
   after.last_version >= before.last_version and every object, entry in after.entries {
     entry.version > before.last_version
@@ -67,7 +81,9 @@ fn Heap.touch(edit self, object: ObjectId) {
 }
 
 pub fn Heap.hold(edit self, object: ObjectId) {
-  claim @is_held(object)
+  claim every other: ObjectId {
+    @is_held(other) == (other == object or (old self).is_held(other))
+  }
 
   if not @entries.has(object) { @entries[object] = Entry { version: @last_version } }
   @touch(object)
@@ -75,6 +91,10 @@ pub fn Heap.hold(edit self, object: ObjectId) {
 }
 
 pub fn Heap.let_go(edit self, object: ObjectId) {
+  claim every other: ObjectId {
+    @is_held(other) == (other != object and (old self).is_held(other))
+  }
+
   @touch(object)
   @entries[object].is_held = false
   @loosened.push(object)
@@ -96,6 +116,11 @@ pub fn Heap.end_transfer(edit self, object: ObjectId) {
 }
 
 pub fn Heap.link(edit self, from: ObjectId, to: ObjectId) {
+  claim every source: ObjectId, target: ObjectId {
+    @has_field(source, target)
+      == ((source == from and target == to) or (old self).has_field(source, target))
+  }
+
   @touch(from)
   @touch(to)
   @entries[to].referrers.add(from)
@@ -103,6 +128,11 @@ pub fn Heap.link(edit self, from: ObjectId, to: ObjectId) {
 }
 
 pub fn Heap.unlink(edit self, from: ObjectId, to: ObjectId) {
+  claim every source: ObjectId, target: ObjectId {
+    @has_field(source, target)
+      == ((source != from or target != to) and (old self).has_field(source, target))
+  }
+
   @touch(from)
   @touch(to)
   @entries[from].fields.swap_remove(to)
@@ -119,6 +149,9 @@ pub fn Heap.hear(edit self, object: ObjectId, notice: Notice) {
 
 fn Heap.clear_fields(edit self, object: ObjectId) {
   claim only_loses_fields(old self, self)
+  claim every source: ObjectId, target: ObjectId {
+    source == object or @has_field(source, target) == (old self).has_field(source, target)
+  }
 
   for target in @entries[object].fields.keys() {
     invariant only_loses_fields(old self, self)
@@ -148,15 +181,31 @@ pub fn Heap.free_dead(edit self, objects: [ObjectId]) -> List<ObjectId> {
 
   var removed = List<ObjectId>()
   for object in objects {
+    invariant only_loses_fields(old self, self)
+    invariant every source: ObjectId, target: ObjectId {
+      objects.has(source) or @has_field(source, target) == (old self).has_field(source, target)
+    }
+
     if @entries.has(object) { @clear_fields(object) }
   }
 
-  for object in objects {
+  for index, object in objects {
+    invariant every other in objects { objects[index..].has(other) or not @entries.has(other) }
+    invariant every other: ObjectId { @is_held(other) == (old self).is_held(other) }
+    invariant every source: ObjectId, target: ObjectId {
+      objects.has(source) or @has_field(source, target) == (old self).has_field(source, target)
+    }
+
     entry = @entries.get(object) else continue
     if entry.is_anchored() or not entry.referrers.is_empty() { panic("a dead object is in use") }
+    prove every from: ObjectId { not @entries[object].referrers.has(from) }
+    prove every _, other in @entries { not other.fields.has(object) }
     @entries.swap_remove(object)
     removed.push(object)
   }
+
+  prove every source, _ in @entries { not objects.has(source) }
+  prove survivors_keep_fields(old self, self)
 
   removed
 }
@@ -181,6 +230,7 @@ pub fn Heap.sweep(edit self) -> List<ObjectId> {
   while @loosened.pop() is some(object) {
     invariant keeps_outside_references(old self, self)
     invariant changes_have_new_versions(old self, self)
+    invariant survivors_keep_fields(old self, self)
     invariant every gone in removed { not @entries.has(gone) }
 
     if @entries.get(object) is some(entry) and not entry.is_needed() {

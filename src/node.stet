@@ -105,6 +105,12 @@ pub type Node {
     keeps_a_true_history(old self, self, none)
   }
 
+  // No message, timeout or sweep takes a reference from the program, or from an object that stays.
+  claim every method except [let_go, update_trace] { keeps_holds(old @heap, @heap) }
+  claim every method except [create, link, unlink, update_trace] {
+    keeps_fields(old @heap, @heap, @id)
+  }
+
   claim every number, _ in @traces { number <= @last_number }
 
   // A trace counts only the answers and confirmations that were sent for it.
@@ -129,6 +135,10 @@ pub fn Node.create(edit self) -> ObjectId {
 }
 
 pub fn Node.let_go(edit self, object: ObjectId) {
+  claim every other: ObjectId {
+    if other != object and (old @heap).is_held(other) { @heap.is_held(other) }
+  }
+
   @check_held(object)
   @heap.let_go(object)
   @settle()
@@ -316,7 +326,12 @@ fn Node.send_receipts(edit self, object: ObjectId) {
 
 // Handles the node's messages to itself, and frees or releases whatever is left with no references.
 fn Node.settle(edit self) {
-  while @to_self.pop_front() is some(message) { @handle(@id, message) }
+  while @to_self.pop_front() is some(message) {
+    invariant keeps_holds(old @heap, @heap) and keeps_fields(old @heap, @heap, @id)
+
+    @handle(@id, message)
+  }
+
   for object in @heap.sweep() {
     if object.owner == @id {
       @output.events.push(:freed(object, :unreferenced))

@@ -18,6 +18,22 @@ spec fn keeps_a_true_history(before: Node, after: Node, given: Envelope?) -> Boo
   }
 }
 
+spec fn keeps_holds(before: Heap, after: Heap) -> Bool {
+  every object: ObjectId {
+    if before.is_held(object) { after.is_held(object) }
+  }
+}
+
+// Each of the owner's objects was there before, with the same fields.
+spec fn keeps_fields(before: Heap, after: Heap, owner: NodeId) -> Bool {
+  every from, _ in after.entries {
+    if from.owner == owner {
+      before.entries.has(from)
+        and every to: ObjectId { after.has_field(from, to) == before.has_field(from, to) }
+    }
+  }
+}
+
 spec fn Node.was_told_of(self, number: Int, place: Place, sighting: Sighting) -> Bool {
   any findings: List<(ObjectId, Finding)> {
     @has_heard(place.node, :answer(number, findings))
