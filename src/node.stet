@@ -111,7 +111,9 @@ pub type Node {
     keeps_fields(old @heap, @heap, @id)
   }
 
+  // A trace that has ended never opens again, so nothing that comes late can bring it to a verdict.
   claim every number, _ in @traces { number <= @last_number }
+  claim every method except [update_trace] { reopens_no_trace(old self, self) }
 
   // A trace counts only the answers and confirmations that were sent for it.
   claim every number, tracing in @traces {
@@ -129,6 +131,8 @@ pub fn Node.take_output(edit self) -> Output { replace(edit @output, Output {}) 
 // What the node's program can do.
 
 pub fn Node.create(edit self) -> ObjectId {
+  claim result.owner == @id and @heap.is_held(result)
+
   object = ObjectId { owner: @id, serial: @next_number() }
   @heap.hold(object)
   object
@@ -146,6 +150,7 @@ pub fn Node.let_go(edit self, object: ObjectId) {
 
 pub fn Node.link(edit self, from: ObjectId, to: ObjectId) {
   require from.owner == @id
+  claim if succeeds { @heap.has_field(from, to) }
 
   @check_held(from)
   @check_held(to)
@@ -160,6 +165,8 @@ pub fn Node.unlink(edit self, from: ObjectId, to: ObjectId) {
 
 // Reads a field of an object that the program holds, and holds what it refers to.
 pub fn Node.load(edit self, from: ObjectId, to: ObjectId) {
+  claim if succeeds { @heap.is_held(to) }
+
   @check_field(from, to)
   @heap.hold(to)
 }
@@ -193,6 +200,7 @@ fn Node.check_field(self, from: ObjectId, to: ObjectId) {
 
 pub fn Node.receive(edit self, from: NodeId, message: Message) {
   claim keeps_a_true_history(old self, self, Envelope { from, to: @id, message })
+  claim if message is :changed(number, _) and (old @traces).has(number) { not @traces.has(number) }
 
   @handle(from, message)
   @settle()
@@ -200,6 +208,7 @@ pub fn Node.receive(edit self, from: NodeId, message: Message) {
 
 fn Node.handle(edit self, from: NodeId, message: Message) {
   claim keeps_a_true_history(old self, self, Envelope { from, to: @id, message })
+  claim if message is :changed(number, _) { not @traces.has(number) }
 
   @heard = proof_only(@heard.with_key(Envelope { from, to: @id, message }))
   match message {
@@ -229,8 +238,7 @@ fn Node.handle(edit self, from: NodeId, message: Message) {
       none => @post(from, :confirm(number))
     }
     :confirm(number) => @note_confirmation(from, number)
-    :changed(number, object) =>
-      @update_trace(number, tracing => tracing.stop(:changed, Place { node: from, object }))
+    :changed(number, object) => @note_change(number, Place { node: from, object })
     :free(suspect, objects) => for object in @heap.free_dead(objects) {
       @output.events.push(:freed(object, :traced(suspect)))
     }

@@ -34,6 +34,11 @@ spec fn keeps_fields(before: Heap, after: Heap, owner: NodeId) -> Bool {
   }
 }
 
+spec fn reopens_no_trace(before: Node, after: Node) -> Bool {
+  after.last_number >= before.last_number
+    and every number, _ in after.traces { before.traces.has(number) or number > before.last_number }
+}
+
 spec fn Node.was_told_of(self, number: Int, place: Place, sighting: Sighting) -> Bool {
   any findings: List<(ObjectId, Finding)> {
     @has_heard(place.node, :answer(number, findings))

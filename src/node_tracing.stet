@@ -49,6 +49,14 @@ fn Node.note_confirmation(edit self, from: NodeId, number: Int) {
   @update_trace(number, tracing => tracing.confirm(from))
 }
 
+fn Node.note_change(edit self, number: Int, place: Place) {
+  // The trace ends, and sends no verdict.
+  claim not @traces.has(number)
+  claim if (old @traces).get(number) is some(tracing) and tracing.is_open() { @said == old @said }
+
+  @update_trace(number, tracing => tracing.stop(:changed, place))
+}
+
 pub fn Node.begin_trace(edit self, suspect: ObjectId) {
   require suspect.owner == @id
 
@@ -66,7 +74,17 @@ pub fn Node.begin_trace(edit self, suspect: ObjectId) {
 
 // A probe is never repeated. A later trace can try again.
 pub fn Node.give_up_traces(edit self) {
-  for number in @traces.keys() { @update_trace(number, tracing => tracing.give_up()) }
+  claim every number: Int { not @traces.has(number) }
+
+  for number in @traces.keys() { @give_up(number) }
+}
+
+fn Node.give_up(edit self, number: Int) {
+  // The trace ends, and sends no verdict.
+  claim every other, _ in @traces { other != number and (old @traces).has(other) }
+  claim if (old @traces).get(number) is some(tracing) and tracing.is_open() { @said == old @said }
+
+  @update_trace(number, tracing => tracing.give_up())
 }
 
 // Does nothing if the trace has ended.
@@ -77,6 +95,16 @@ fn Node.update_trace(edit self, number: Int, update: fn(edit Trace)) {
 }
 
 fn Node.advance(edit self, number: Int) {
+  claim if (old @traces).get(number) is some(tracing) and not tracing.is_open() {
+    not @traces.has(number)
+  }
+
+  claim if (old @traces).get(number) is some(tracing) and tracing.stage is :stopped(_) {
+    @said == old @said
+  }
+
+  claim @last_number == old @last_number
+
   if @traces[number].stage is :probing { @ask(number) }
   match copy @traces[number].stage {
     :probing | :rechecking => {}
@@ -116,6 +144,7 @@ fn Node.end_trace(edit self, number: Int) -> Trace {
 // An owner that misses this message keeps its objects until a release or another trace frees them.
 fn Node.free_dead(edit self, number: Int) {
   proved require @traces.get(number) is some(tracing) and tracing.stage is :dead
+  claim not @traces.has(number)
 
   suspect = @traces[number].suspect.object
   owned = @traces[number].sighted.keys().filter(place => place.node == place.object.owner)
