@@ -601,3 +601,61 @@ test "the same, in a fixed set of large worlds" {
   expect ledgers.count(ledger => ledger.cut_answers > 0) >= 50
   expect ledgers.count(ledger => ledger.longest_recheck > 32) >= 50
 }
+
+// Leaves the program at `from`'s owner holding what it held before.
+fn Cluster.link_across(edit self, from: ObjectId, to: ObjectId) {
+  if from.owner != to.owner { @act(:send(to, to.owner, from.owner)) }
+  @deliver_all()
+  @act(:link(from, to))
+  if from.owner != to.owner { @act(:drop(to, from.owner)) }
+}
+
+// A dead ring with these owners. From each of its objects hangs a chain with the owners in `tail`.
+fn dead_ring_with_tails(owners: [NodeId], tail: [NodeId]) -> Cluster {
+  var cluster = three_nodes()
+  ring = owners.map(owner => cluster.create(owner))
+  for index, object in ring {
+    cluster.link_across(object, ring[(index + 1) % ring.size])
+    var end = object
+    for owner in tail {
+      next = cluster.create(owner)
+      cluster.link_across(end, next)
+      end = next
+    }
+  }
+
+  for object in cluster.allocated() { cluster.act(:drop(object, object.owner)) }
+  cluster.deliver_all()
+  cluster.records_traffic = true
+  cluster
+}
+
+// A round's traces cover each place a few times at most, and not once for each suspect.
+fn Cluster.check_cost_of_round(edit self, id: NodeId) {
+  place_count = @nodes.sum(node => node.heap.entries.size)
+  @run_round(id)
+  var rechecked = 0
+  for news in @take_news() {
+    if news is :message(envelope, _) and envelope.message is :recheck(_, versions) {
+      rechecked += versions.size
+    }
+  }
+
+  expect rechecked <= 4 * place_count
+}
+
+test "a dead ring isn't traced again for each object that hangs from it" {
+  var cluster = dead_ring_with_tails(List.filled(100, c), [b, a])
+  cluster.apply(
+    :delay(
+      each(
+        Route { kind: :free, from: a, to: c },
+        Route { kind: :recheck, from: a, to: b },
+        Route { kind: :confirm, from: b, to: a },
+      )
+    )
+  )
+  cluster.check_cost_of_round(a)
+  cluster.collect()
+  expect cluster.allocated() == []
+}
