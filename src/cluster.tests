@@ -659,3 +659,33 @@ test "a dead ring isn't traced again for each object that hangs from it" {
   cluster.collect()
   expect cluster.allocated() == []
 }
+
+fn run_round_with_delays(seed: Int) {
+  var rng = random.new(seed)
+  homes = rng.sample([a, b, c], rng.between(1, 2))
+  owners = List.filled_by(rng.between(30, 50), _ => homes[rng.below(homes.size)])
+  tail = List.filled_by(rng.between(1, 3), _ => NodeId(rng.below(3)))
+  var cluster = dead_ring_with_tails(owners, tail)
+  for _ in 0..rng.between(1, 8) {
+    ends = rng.sample([a, b, c], 2)
+    kind = [Kind.recheck, Kind.confirm, Kind.free][rng.below(3)]
+    cluster.apply(:delay(Route { kind, from: ends[0], to: ends[1] }))
+  }
+
+  for id in [a, b, c] { cluster.check_cost_of_round(id) }
+
+  // No work is saved by leaving something that a trace could free.
+  cluster.records_traffic = false
+  cluster.collect()
+  left = cluster.allocated()
+  for object in rng.sample(left, min(left.size, 10)) {
+    cluster.begin_trace(object)
+    cluster.deliver_all()
+    expect cluster.allocated() == left
+  }
+}
+
+test "whichever ends of traces are delayed, a round's work is in proportion to the heaps" {
+  set_time_limit(120s)
+  for seed in 0..300 { run_round_with_delays(seed) }
+}
