@@ -42,7 +42,7 @@ A survivor's chain starts with `program at a` or `message from a to b` if it can
 - **Letting go.** A holder's **release** names the registration that it ends, so a late one can't cancel a newer one. The owner answers **released**. An object with no references left is freed at once.
 - **Tracing.** An owner suspects any object that its own program can't reach locally. It sends a **probe** to each holder, and the **answer** says whether the object is in use there, or else what leads to it. If nothing turns out to be in use, a **recheck** asks each node whether those references are as they were, and it replies **confirm** or **changed**. Only when all have confirmed does **free** go to the owners.
 
-In a collection, a node first surveys all its suspects with one set of probes, and traces only those that look dead. A ring of a million objects on five nodes takes about 9 s and 1.7 GB. While `recheck` or `free` messages are being delayed, traces repeat each other's work, and the time can grow with the square of the number of objects.
+In a collection, a node first surveys all its suspects with one set of probes, and traces only those that look dead. If faults make those traces repeat each other's work, it traces the rest together. A ring of a million objects on five nodes takes about 9 s and 1.7 GB.
 
 src/node.stet has these rules, and src/cluster.stet joins nodes to the network.
 

@@ -12,6 +12,7 @@ pub fn Node.begin_round(edit self) {
 // this, when the survey or the last trace has had its time.
 pub fn Node.continue_round(edit self) -> Bool {
   @give_up_traces()
+  if @begin_joint_trace() { return true }
   while edit @survey is some(survey) and survey.next_suspect() is some((suspect, obstacle)) {
     if not @heap.entries.has(suspect) { continue }
     found = obstacle else {
@@ -24,6 +25,15 @@ pub fn Node.continue_round(edit self) -> Bool {
 
   @survey = none
   false
+}
+
+// Returns false if the survey doesn't call for one.
+fn Node.begin_joint_trace(edit self) -> Bool {
+  edit survey = @survey else return false
+  suspects = survey.take_joint_suspects().filter(object => @heap.entries.has(object))
+  if suspects.is_empty() { return false }
+  @begin_trace(suspects[0], suspects[1..])
+  true
 }
 
 fn Node.advance_survey(edit self) {
@@ -57,7 +67,7 @@ fn Node.note_change(edit self, number: Int, place: Place) {
   @update_trace(number, tracing => tracing.stop(:changed, place))
 }
 
-pub fn Node.begin_trace(edit self, suspect: ObjectId) {
+pub fn Node.begin_trace(edit self, suspect: ObjectId, others: [ObjectId] = []) {
   require suspect.owner == @id
 
   number = @next_number()
@@ -67,7 +77,7 @@ pub fn Node.begin_trace(edit self, suspect: ObjectId) {
     if @said.has(envelope) and envelope.message is :recheck(earlier, _) { earlier < number }
   }
 
-  @traces[number] = Trace.new(suspect)
+  @traces[number] = Trace.new(suspect, others)
   @advance(number)
   @settle()
 }
@@ -138,7 +148,9 @@ fn Node.probe(edit self, number: Int, places: [Place]) {
 }
 
 fn Node.end_trace(edit self, number: Int) -> Trace {
-  @traces.swap_remove(number) else panic("only an open trace advances")
+  tracing = @traces.swap_remove(number) else panic("only an open trace advances")
+  if edit @survey is some(survey) { survey.note_end(tracing) }
+  tracing
 }
 
 // An owner that misses this message keeps its objects until a release or another trace frees them.
@@ -164,7 +176,6 @@ fn Node.free_dead(edit self, number: Int) {
 }
 
 fn Node.spare(edit self, tracing: Trace, obstacle: Obstacle) {
-  if edit @survey is some(survey) { survey.add_obstacle(obstacle) }
   @output.events.push(:concluded(tracing.suspect.object, :spared(obstacle)))
 }
 

@@ -5,7 +5,7 @@
 // the worst that it can do is to waste a trace, or to spare an object until the next round.
 import ./ids { ObjectId, Place }
 import ./probes { Finding }
-import ./trace { Obstacle }
+import ./trace { Obstacle, Trace }
 
 pub type Survey {
   pub readonly number: Int,  // for its probes, as a trace has
@@ -16,6 +16,7 @@ pub type Survey {
   unasked: List<Place> = [],
   unmarked: List<Obstacle> = [],  // Marking has to wait until all the targets are known.
   marks: Map<Place, Obstacle> = Map(),
+  traced_count: Int = 0,  // the places that single traces have covered since the last joint one
 }
 
 pub fn Survey.new(number: Int, suspects: [ObjectId]) -> Survey {
@@ -43,7 +44,34 @@ pub fn Survey.note(edit self, place: Place, finding: Finding) {
   }
 }
 
-pub fn Survey.add_obstacle(edit self, obstacle: Obstacle) { @unmarked.push(obstacle) }
+fn Survey.add_obstacle(edit self, obstacle: Obstacle) { @unmarked.push(obstacle) }
+
+// Learns from one of the round's traces, once that has ended.
+pub fn Survey.note_end(edit self, tracing: Trace) {
+  if not tracing.is_joint { @traced_count += tracing.sighted.size }
+  :stopped(obstacle) = tracing.stage else return
+  @add_obstacle(obstacle)
+  if not tracing.is_joint or obstacle.reason is not :silent { return }
+
+  // The next joint trace has to leave that node out, or it would end the same way.
+  for place in @targets.keys() {
+    if place.node == obstacle.place.node { @add_obstacle(Obstacle { reason: :silent, place }) }
+  }
+}
+
+// A trace usually frees what it covers, so a round covers each place once. If faults have had the
+// traces cover more than that, this returns all the suspects that still look dead, for one joint
+// trace. Each of them still gets its own turn afterward, in case that trace stops.
+pub fn Survey.take_joint_suspects(edit self) -> List<ObjectId> {
+  if @traced_count <= @targets.size { return [] }
+  @traced_count = 0
+  @mark_all()
+  @suspects.filter_map(object => if @marks.has(Place { node: object.owner, object }) {
+    none
+  } else {
+    object
+  })
+}
 
 // The places that haven't been probed yet, which the caller now has to probe.
 pub fn Survey.take_unasked(edit self) -> List<Place> {
@@ -53,13 +81,17 @@ pub fn Survey.take_unasked(edit self) -> List<Place> {
 // Returns the next suspect, with any obstacle that its trace would meet. From the first call on, a
 // place that hasn't answered counts as silent.
 pub fn Survey.next_suspect(edit self) -> (ObjectId, Obstacle?)? {
+  @mark_all()
+  object = try @suspects.pop_front()
+  (object, @marks.get(Place { node: object.owner, object }))
+}
+
+fn Survey.mark_all(edit self) {
   for place in replace(edit @unanswered, Set()) {
     @add_obstacle(Obstacle { reason: :silent, place })
   }
 
   for obstacle in replace(edit @unmarked, []) { @mark(obstacle) }
-  object = try @suspects.pop_front()
-  (object, @marks.get(Place { node: object.owner, object }))
 }
 
 fn Survey.mark(edit self, obstacle: Obstacle) {

@@ -16,6 +16,7 @@ pub type Stage = probing | rechecking | dead | stopped(Obstacle)
 
 pub type Trace {
   pub readonly suspect: Place,
+  pub readonly is_joint: Bool,  // It started from other suspects too, and all share its verdict.
   pub readonly stage: Stage = :probing,
   pub readonly sighted: Map<Place, Sighting> = Map(),
   unanswered: Set<Place>,
@@ -50,9 +51,10 @@ pub type Trace {
 
 fn Trace.knows(self, place: Place) -> Bool { @sighted.has(place) or @unanswered.has(place) }
 
-pub fn Trace.new(object: ObjectId) -> Trace {
+pub fn Trace.new(object: ObjectId, others: [ObjectId] = []) -> Trace {
   suspect = Place { node: object.owner, object }
-  Trace { suspect, unanswered: Set.of([suspect]), unasked: [suspect] }
+  starts = [suspect] + others.map(other => Place { node: other.owner, object: other })
+  Trace { suspect, is_joint: not others.is_empty(), unanswered: Set.of(starts), unasked: starts }
 }
 
 pub fn Trace.is_open(self) -> Bool { @stage is :probing | :rechecking }

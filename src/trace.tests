@@ -52,3 +52,12 @@ test "a trace that gives up names the node that didn't answer, and ignores a lat
   tracing.confirm(b)
   expect tracing.stage == :stopped(Obstacle { reason: :silent, place: awaited })
 }
+
+test "a joint trace waits for each of its suspects, and stops if any is in use" {
+  var tracing = Trace.new(x, [y])
+  expect tracing.take_unasked() == [cycle[0], cycle[2]]
+  tracing.note(cycle[0], :unanchored(Sighting { version: 1, sources: [cycle[0]] }))
+  expect not tracing.begin_recheck()
+  tracing.note(cycle[2], :anchored)
+  expect tracing.stage == :stopped(Obstacle { reason: :anchored, place: cycle[2] })
+}
