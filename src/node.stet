@@ -132,6 +132,9 @@ pub fn Node.take_output(edit self) -> Output { replace(edit @output, Output {}) 
 
 pub fn Node.create(edit self) -> ObjectId {
   claim result.owner == @id and @heap.is_held(result)
+  claim every from: ObjectId, to: ObjectId {
+    @heap.has_field(from, to) == (old @heap).has_field(from, to)
+  }
 
   object = ObjectId { owner: @id, serial: @next_number() }
   @heap.hold(object)
@@ -151,6 +154,9 @@ pub fn Node.let_go(edit self, object: ObjectId) {
 pub fn Node.link(edit self, from: ObjectId, to: ObjectId) {
   require from.owner == @id
   claim if succeeds { @heap.has_field(from, to) }
+  claim every source: ObjectId, target: ObjectId {
+    if (old @heap).has_field(source, target) { @heap.has_field(source, target) }
+  }
 
   @check_held(from)
   @check_held(to)
@@ -158,6 +164,14 @@ pub fn Node.link(edit self, from: ObjectId, to: ObjectId) {
 }
 
 pub fn Node.unlink(edit self, from: ObjectId, to: ObjectId) {
+  claim every source, _ in @heap.entries {
+    every target: ObjectId {
+      (source == from and target == to)
+        or @heap.has_field(source, target) == (old @heap).has_field(source, target)
+        or source.owner != @id
+    }
+  }
+
   @check_field(from, to)
   @heap.unlink(from, to)
   @settle()
