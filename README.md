@@ -11,7 +11,7 @@ Collects garbage among simulated nodes that hold references to each other's obje
     surviving: 1
       z@b: program at a -> z@b
 
-`x@a` is the object x, which node a owns. With no file, the script comes from standard input, and `--messages` prints all the traffic. The exit code is 1 for a mistake in the script, 2 for a bad option or an unreadable file, and 3 for lost output. examples/ also has a late release and a silent node.
+`x@a` is the object x, which node a owns. With no file, the script comes from standard input, and `--messages` prints all the traffic. The exit code is 1 for a mistake in the script, 2 for a bad option or an unreadable file, and 3 for lost output. A closed pipe, as with `| head`, ends it quietly with 141. examples/ also has a late release and a silent node.
 
 ## Scripts
 Each line is a command, and `#` starts a comment. Every script ends with an implied `collect` and `report`.
@@ -44,6 +44,11 @@ A survivor's chain starts with `program at a` or `message from a to b` if it can
 
 In a collection, a node first surveys all its suspects with one set of probes, and traces only those that look dead. If faults make those traces repeat each other's work, it traces the rest together. A ring of a million objects on five nodes takes about 9 s and 1.7 GB.
 
+The time can still grow with the square of a script's size in these cases:
+- **Many nodes.** Each makes its own survey. A live object that has links to and from 2,000 nodes takes about 10 s.
+- **Many rounds.** Each surveys everything again. A collection may need one for each `lose`, or while messages are delayed, one for each cycle in a chain of dead cycles.
+- **Many `why` lines.** Each works out every survivor's chain.
+
 src/node.stet has these rules, and src/cluster.stet joins nodes to the network.
 
 ## What's proved, and what's tested
@@ -62,17 +67,22 @@ These assume that a node is only given messages that were sent to it earlier. Th
 - `free` names only objects that a dead trace saw.
 
 **Proved of one node's state:**
+- A program holds what it has made or loaded, and goes on holding a reference until it drops that one. An object that hasn't been freed keeps each field that it was given until the program unlinks it.
+- A timeout ends every open trace, and a `changed` ends the one that it names. Ending a trace that way sends nothing, and it never opens again.
 - Once a registration has arrived, its holder stays listed, whatever older releases arrive before or after it.
 - Without a trace's verdict, clearing out unused objects never removes one that the node's program holds, that it's protecting in transit, that has a listed holder, or that a remaining object of the node has a field for.
 - A trace ends as dead only if each place that its answers name has been answered for as not in use, and each node involved has confirmed since. One that hears of an object in use or a missing reference while it probes, is told of a change or gives up waiting has stopped for good.
 - A node's record of an object gets a new version whenever it changes, and a recheck passes only if the versions are the same.
 - If a dead trace's answers were all true at one moment, then at that moment no chain of fields and listed holders led to its objects from one that was held or being sent.
 
+**Proved of the simulated network:** when a message comes up, it's delivered unless a fault is in force for it, and it uses up one `lose` and one `duplicate` if any are waiting for it.
+
 **Only tested:**
 - That a verdict names nothing reachable. The pieces above aren't joined into one proof that the answers were all true at one moment, and that the objects stay dead afterward. So "a reachable object is never freed" isn't proved of what traces free.
-- That a node passes each timeout and bad answer on to its trace, and what a silent node keeps alive.
+- That a node stops a trace as soon as an answer is bad, and what a silent node keeps alive.
 - That all garbage is freed once the network mends, and that the nodes then stop repeating messages. The proofs say when a message may be sent, and not that it is.
 - The report: each object is listed once, each link is real, and a chain is a shortest one from the first kind of anchor that reaches it.
+- That delayed rechecks, confirmations and verdicts leave a round's work in proportion to the heaps.
 - The script language and the report's wording, by examples.
 
 Most of these are tested by random programs that run beside a plain model (src/cluster.tests), on a network that loses, repeats and reorders messages, with traces overlapping. Nothing reachable may be freed at any step. In some worlds nodes fall silent, and objects are made and collected amid the faults. Others have a hundred objects or more, so that references move during long traces whose answers come in parts.
