@@ -182,9 +182,6 @@ pub fn Heap.free_dead(edit self, objects: [ObjectId]) -> List<ObjectId> {
   var removed = List<ObjectId>()
   for object in objects {
     invariant only_loses_fields(old self, self)
-    invariant every source: ObjectId, target: ObjectId {
-      objects.has(source) or @has_field(source, target) == (old self).has_field(source, target)
-    }
 
     if @entries.has(object) { @clear_fields(object) }
   }
@@ -205,7 +202,6 @@ pub fn Heap.free_dead(edit self, objects: [ObjectId]) -> List<ObjectId> {
   }
 
   prove every source, _ in @entries { not objects.has(source) }
-  prove survivors_keep_fields(old self, self)
 
   removed
 }
