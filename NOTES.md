@@ -1,17 +1,17 @@
 # Notes
 
 ## Open questions about the spec
-- **Does "a trace that meets a silent node frees nothing" cover a node that falls silent after its last answer?** No node could know of that. We take it that a trace meets a silent node when a question goes unanswered. If every node has answered twice, the objects are dead, the owners that hear of it free theirs, and the rest are freed later.
-- **Can a silent node be given up for dead?** We take it that it can't, since its program may still be running. What it holds stays alive for as long as it's silent. Nodes don't crash or lose their memory.
-- **Must a collection stay fast with thousands of nodes, or thousands of faults?** The spec gives no sizes. We take it that scripts have many objects, but few nodes and faults, and README.md lists the slow cases. The alternative is for nodes to share their surveys and keep them between rounds, so that a node would have to remember other nodes' traces.
+- **What does a node know of the others, beyond a burial itself?** The ticket gives it only that news, but no owner could free anything safely without knowing whom to ask. We take it that the news lists the nodes that aren't buried, without saying which of them are down. A node that starts later is given the news so far, or it would wait forever for a buried node.
 
 ## Rules that must always hold
-1. An object that a running program can reach is never freed.
-2. An object that a message in transit can reach is never freed.
+1. An object that a running program can reach is never freed, whichever nodes crash, and whenever.
+2. Nor is an object that a message can reach, if that message can still arrive.
 3. A late release never cancels a newer reference from the same holder.
 4. A trace that meets a silent node or a changed reference frees nothing.
-5. Once the network works again, every object that nobody can reach is freed, even in a cycle that spans several nodes.
-6. The report lists each object once, as freed or as surviving, and each link of a survivor's chain is a real reference.
+5. Once every crashed node is buried and the network works, every object that nobody can reach is freed or lost, even in a cycle that spans several nodes, and the nodes stop repeating messages.
+6. The report lists each object once, as freed, lost or surviving, and each link of a chain is a real reference.
+7. Silence alone never counts as death.
+8. Nothing that was sent to or by a crashed node counts for the one that restarts under its name.
 
 ## Other rules
 - A program holds an object or it doesn't. If it's given the same reference twice, one `drop` lets go. Likewise, an object has at most one field for another.
@@ -20,8 +20,12 @@
 - A node can't send to itself, and a freed object can't be traced.
 - A script stops at its first mistake, with no final report. What it had printed is kept.
 - A fault strikes when its message comes up for delivery, and not when it's sent. A lost or delayed message counts toward `deliver 3`. A resumed message, or a duplicate's copy, goes to the back of the queue.
-- Each `lose` or `duplicate` is spent on one message, even if that's a duplicate's copy, or a silence would have lost it anyway.
-- A trace counts a lost or delayed answer as a silent node, and a listed holder that has already let go as a changed reference.
+- Each `lose` or `duplicate` is spent on one message, even if that's a duplicate's copy, or a silence, a crash or a burial would have lost it anyway. It goes by the nodes' names, so a message to or from a node's earlier life can spend it.
+- A trace counts a lost or delayed answer as a silent node, and a listed holder that has already let go as a changed reference. Silence after its last answer doesn't stop the freeing.
 - Suspects that a collection traces together are all reported as found dead by the trace of the first, even if they have no link to it.
 - The verdicts of a collection's own traces are printed only with `--messages`. A survivor that a dead cycle keeps shows its last one.
-- The report lists freed objects in the order they went, and survivors in the order they were made. Of several chains, it gives a shortest one from a program, or failing that from a message, a receipt, a release or a cycle, in that order. A chain from a dead cycle starts at an object on that cycle, and is a shortest one from that object.
+- The report lists freed objects in the order they went, and lost ones and survivors in the order they were made. Of several chains, it gives a shortest one from a program, or failing that from a message, a crashed node, a receipt, a release or a cycle, in that order. A chain from a dead cycle starts at an object on that cycle, and is a shortest one from that object.
+- A reference from a crashed node can still arrive while that node is unburied and a copy is queued or delayed, even if a fault is waiting for it.
+- What was kept for a buried node may wait while any fault is in force or another crashed node is unburied. So may a reference that's sent to it after its burial. Other garbage doesn't wait.
+- An object that was freed before its owner crashed stays freed, and isn't lost.
+- Scripts may have many objects, but thousands of nodes or faults needn't be fast.
