@@ -3,7 +3,7 @@ import ./heap { Entry }
 import ./ids { NodeId, ObjectId }
 import ./messages { Envelope }
 import ./network { Fate, Fault, Network }
-import ./node { Cause, Node, Transfer, Verdict }
+import ./node { Cause, Node, Refusal, Transfer, Verdict }
 
 // Something that a node's program does.
 pub type Action =
@@ -15,10 +15,17 @@ pub type Action =
 
 pub type News = message(Envelope, Fate) | verdict(suspect: ObjectId, Verdict)
 
+// What can't be done in the wake of a crash.
+pub type Misuse = down(NodeId) | lost(ObjectId)
+
+// A reference that has been sent, and can still arrive.
+pub data Transit { object: ObjectId, from: NodeId, to: NodeId }
+
 pub type Cluster {
   pub readonly nodes: List<Node> = [],
   network: Network = Network.new(),
   pub readonly freed: Map<ObjectId, Cause> = Map(),  // in the order they went
+  pub readonly lost: Set<ObjectId> = Set(),
   pub readonly last_verdicts: Map<ObjectId, Verdict> = Map(),
   news: List<News> = [],
   records_traffic: Bool,  // and with it the verdicts of rounds, which are otherwise no news
@@ -36,12 +43,18 @@ pub fn Cluster.add_node(edit self) -> NodeId {
 // What has happened since the last call.
 pub fn Cluster.take_news(edit self) -> List<News> { replace(edit @news, []) }
 
+pub fn Cluster.has_crashed(self, id: NodeId) -> Bool { @network.crashed.has(id) }
+
+pub fn Cluster.has_had_crash(self) -> Bool { not @network.crashed.is_empty() }
+
 pub fn Cluster.is_allocated(self, object: ObjectId) -> Bool {
   @nodes[Int(object.owner)].heap.entries.has(object)
 }
 
-pub fn Cluster.allocated(self) -> List<ObjectId> {
-  @nodes.flat_map(node => node.heap.entries.keys().filter(object => object.owner == node.id))
+pub fn Cluster.allocated(self) -> List<ObjectId> { @nodes.flat_map(own_objects) }
+
+fn own_objects(node: Node) -> List<ObjectId> {
+  node.heap.entries.keys().filter(object => object.owner == node.id)
 }
 
 // The owner's entry for an object that's allocated.
@@ -49,38 +62,81 @@ pub fn Cluster.entry(self, object: ObjectId) -> read Entry {
   @nodes[Int(object.owner)].heap.entries[object]
 }
 
-// Whether this sender's reference has reached its receiver.
+// Whether this sender's reference has reached its receiver, which hasn't crashed.
 pub fn Cluster.has_arrived(self, from: NodeId, transfer: Transfer) -> Bool {
   @nodes[Int(transfer.peer)].has_received(Transfer { peer: from, number: transfer.number })
 }
 
-pub fn Cluster.is_in_transit(self, object: ObjectId, to: NodeId) -> Bool {
-  @nodes.any(
-    node => node.transfers.any(
-      (transfer, sent) => sent == object
-        and transfer.peer == to
-        and not @has_arrived(node.id, transfer)
-    )
-  )
+pub fn Cluster.transits(self) -> List<Transit> {
+  var transits = List<Transit>()
+  for node in @nodes {
+    // A running node repeats a reference that's lost, but a crashed one can't.
+    sent = if @has_crashed(node.id) {
+      @network.references_from(node.id)
+    } else {
+      node.transfers.map((transfer, object) => (object, transfer.peer, transfer.number))
+    }
+
+    for (object, to, number) in sent {
+      if @has_crashed(to) or @has_arrived(node.id, Transfer { peer: to, number }) { continue }
+      transits.push(Transit { object, from: node.id, to })
+    }
+  }
+
+  transits
 }
 
-pub fn Cluster.create(edit self, at: NodeId) -> ObjectId { @nodes[Int(at)].create() }
+pub fn Cluster.is_in_transit(self, object: ObjectId, to: NodeId) -> Bool {
+  @transits().any(transit => transit.object == object and transit.to == to)
+}
+
+pub fn Cluster.create(edit self, at: NodeId) -> ObjectId {
+  @check_running(at)
+  @nodes[Int(at)].create()
+}
 
 pub fn Cluster.act(edit self, action: Action) {
   match action {
-    :send(object, from, to) => @run(from, node => node.send(object, to))
-    :drop(object, at) => @run(at, node => node.let_go(object))
-    :link(from, to) => @run(from.owner, node => node.link(from, to))
-    :unlink(from, to) => @run(from.owner, node => node.unlink(from, to))
-    :load(from, to) => @run(from.owner, node => node.load(from, to))
+    :send(object, from, to) => @run_program(from, node => node.send(object, to))
+    :drop(object, at) => @run_program(at, node => node.let_go(object))
+    :link(from, to) => @run_owner(from, node => node.link(from, to))
+    :unlink(from, to) => @run_owner(from, node => node.unlink(from, to))
+    :load(from, to) => @run_owner(from, node => node.load(from, to))
   }
 }
 
+fn Cluster.run_program(edit self, id: NodeId, work: fn(edit Node) fails Refusal) {
+  @check_running(id)
+  @run(id, work)
+}
+
+fn Cluster.run_owner(edit self, object: ObjectId, work: fn(edit Node) fails Refusal) {
+  @check_not_lost(object)
+  @run(object.owner, work)
+}
+
+fn Cluster.check_running(self, id: NodeId) {
+  if @has_crashed(id) { fail Misuse.down(id) }
+}
+
+fn Cluster.check_not_lost(self, object: ObjectId) {
+  if @lost.has(object) { fail Misuse.lost(object) }
+}
+
 pub fn Cluster.begin_trace(edit self, suspect: ObjectId) {
+  @check_not_lost(suspect)
   @run(suspect.owner, node => node.begin_trace(suspect))
 }
 
 pub fn Cluster.apply(edit self, fault: Fault) { @network.apply(fault) }
+
+// Nobody is told. The node is left with an empty memory, so its timer has nothing to do.
+pub fn Cluster.crash(edit self, id: NodeId) {
+  @check_running(id)
+  @lost.extend(own_objects(@nodes[Int(id)]))
+  @nodes[Int(id)] = Node.new(id)
+  @network.crash(id)
+}
 
 // Lets the next message come up. Returns false if there's none.
 pub fn Cluster.step(edit self) -> Bool {

@@ -316,6 +316,7 @@ fn World.check_report(self) {
     expect match chain.anchor {
       :program(node) => @model.held.has((node, links[0]))
       :in_transit(from, to) => @model.sent[(from, to)].has(links[0])
+      :kept_for_crashed(_) => false
       :awaited_receipt(by, from) => @model.sent.has((by, from))
       :awaited_release(by, from) => by == links[0].owner and not @model.held.has((from, links[0]))
       :dead_cycle => survivors.last_links(links[0], survivors.chains[links[0]].length)

@@ -1,6 +1,6 @@
 // The simulated network. Messages come up in the order they were sent, and a fault strikes when its
 // message comes up, so a fault can be ordered before the message exists.
-import ./ids { NodeId }
+import ./ids { NodeId, ObjectId }
 import ./messages { Envelope, Kind }
 
 // The messages of one kind from one node to another.
@@ -19,6 +19,7 @@ pub type Fate = delivered | delayed | lost
 pub type Network {
   queue: Deque<Envelope> = Deque(),
   silent: Set<NodeId> = Set(),
+  pub readonly crashed: Set<NodeId> = Set(),  // Every message to one of these is lost.
   delayed: Map<Route, List<Envelope>> = Map(),
   to_lose: Map<Route, Int> = Map(),
   to_duplicate: Map<Route, Int> = Map(),
@@ -42,6 +43,23 @@ pub fn Network.apply(edit self, fault: Fault) {
   }
 }
 
+pub fn Network.crash(edit self, node: NodeId) { @crashed.add(node) }
+
+// The references from one node that are queued or held back, with their receivers and numbers.
+pub fn Network.references_from(self, sender: NodeId) -> List<(ObjectId, NodeId, Int)> {
+  var references = @queue.filter_map(envelope => reference_in(envelope, sender))
+  for _, held in @delayed {
+    references.append(held.filter_map(envelope => reference_in(envelope, sender)))
+  }
+
+  references
+}
+
+fn reference_in(envelope: Envelope, sender: NodeId) -> (ObjectId, NodeId, Int)? {
+  :reference(object, number) = envelope.message else return none
+  if envelope.from == sender { (object, envelope.to, number) } else { none }
+}
+
 // Takes the next message off the queue, and says what becomes of it.
 pub fn Network.next(edit self) -> (Envelope, Fate)? {
   claim (result is none) == (old @queue).is_empty()
@@ -52,9 +70,9 @@ pub fn Network.next(edit self) -> (Envelope, Fate)? {
       and spends_one(old @to_duplicate, @to_duplicate, route_of(next))
   }
 
-  // A message gets through unless a fault was ordered for it.
+  // A message gets through unless a fault was ordered for it, or its receiver has crashed.
   claim if result is some((next, fate)) {
-    (fate is :delivered) == not (old self).has_fault_on(route_of(next))
+    (fate is :delivered) == not ((old self).has_fault_on(route_of(next)) or @crashed.has(next.to))
   }
 
   envelope = try @queue.pop_front()
@@ -62,6 +80,7 @@ pub fn Network.next(edit self) -> (Envelope, Fate)? {
   if use_one(edit @to_duplicate, route) { @post(envelope) }
   is_singled_out = use_one(edit @to_lose, route)
 
+  if @crashed.has(envelope.to) { return (envelope, :lost) }
   if @silent.has(route.from) or @silent.has(route.to) { return (envelope, :lost) }
   if is_singled_out {
     @single_losses += 1

@@ -41,3 +41,9 @@ test "delayed messages come when their route resumes" {
   network.apply(:resume(route))
   expect network.drain() == [0, 1]
 }
+
+test "a crashed node gets nothing, but what it had sent still comes" {
+  var network = network_with([])
+  network.crash(route.from)
+  expect network.drain() == [0, 1]
+}

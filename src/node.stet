@@ -278,6 +278,16 @@ pub fn Node.has_received(self, transfer: Transfer) -> Bool {
   @arrivals.get(transfer.peer) is some(arrived) and arrived.has(transfer.number)
 }
 
+// Each object that the node is protecting in transit or lists a holder for, with that other node.
+pub fn Node.kept_for_others(self) -> List<(ObjectId, NodeId)> {
+  var kept = @transfers.map((transfer, object) => (object, transfer.peer))
+  for object, entry in @heap.entries {
+    for holder in entry.holders.nodes() { kept.push((object, holder)) }
+  }
+
+  kept
+}
+
 fn Node.accept(edit self, object: ObjectId, transfer: Transfer) {
   proved require @has_heard(transfer.peer, :reference(object, transfer.number))
 

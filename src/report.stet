@@ -11,7 +11,8 @@ import ./trace { Obstacle }
 // The rest is on the line of the first object that's shown.
 const links_in_summary = 8
 
-// Lists what has been freed, in the order it went, and then the survivors, oldest first.
+// Lists what has been freed, in the order it went, and then the lost objects and the survivors,
+// oldest first.
 pub fn summary(cluster: Cluster, names: Names) -> Text {
   var text = "freed: {cluster.freed.size}\n"
   for object, cause in cluster.freed {
@@ -19,6 +20,16 @@ pub fn summary(cluster: Cluster, names: Names) -> Text {
   }
 
   survivors = Survivors.of(cluster)
+  if not cluster.lost.is_empty() {
+    text.add("lost: {cluster.lost.size}\n")
+    for _, object in names.objects {
+      if not cluster.lost.has(object) { continue }
+      text.add(
+        "  {names.label(object)}: {chain_text(cluster, survivors, object, links_in_summary, names)}\n"
+      )
+    }
+  }
+
   text.add("surviving: {survivors.chains.size}\n")
   for _, object in names.objects {
     if not cluster.is_allocated(object) { continue }
@@ -37,8 +48,9 @@ pub fn explanation(cluster: Cluster, object: ObjectId, names: Names) -> Text {
   }
 
   survivors = Survivors.of(cluster)
-  chain = chain_text(cluster, survivors, object, survivors.chains[object].length, names)
-  "{names.label(object)} survives: {chain}\n"
+  chain = chain_text(cluster, survivors, object, Int.max_value(), names)
+  fate = if cluster.lost.has(object) { "was lost" } else { "survives" }
+  "{names.label(object)} {fate}: {chain}\n"
 }
 
 fn chain_text(
@@ -48,7 +60,8 @@ fn chain_text(
   max_links: Int,
   names: Names,
 ) -> Text {
-  chain = survivors.chains[object]
+  if cluster.lost.has(object) and not survivors.broken_chains.has(object) { return "out of reach" }
+  chain = survivors.chain(object)
   var text = anchor_text(chain.anchor, names)
   if chain.length > max_links { text.add(" -> ({chain.length - max_links} more)") }
   for link in survivors.last_links(object, max_links) { text.add(" -> {names.label(link)}") }
@@ -63,6 +76,7 @@ fn anchor_text(anchor: Anchor, names: Names) -> Text {
   match anchor {
     :program(node) => "program at {names.node(node)}"
     :in_transit(from, to) => "message from {names.node(from)} to {names.node(to)}"
+    :kept_for_crashed(node) => "kept for crashed {names.node(node)}"
     :awaited_receipt(by, from) => "{names.node(by)} awaits a receipt from {names.node(from)}"
     :awaited_release(by, from) => "{names.node(by)} awaits a release from {names.node(from)}"
     :dead_cycle => "dead cycle"

@@ -10,6 +10,7 @@ pub type Command =
   | create(name: Text, at: NodeId)
   | act(Action)
   | fault(Fault)
+  | crash(NodeId)
   | deliver(count: Int?)
   | begin_trace(ObjectId)
   | time_out
@@ -34,6 +35,7 @@ table Verb  | form: Str {
   resume    | "resume KIND from NODE to NODE"
   lose      | "lose KIND from NODE to NODE"
   duplicate | "duplicate KIND from NODE to NODE"
+  crash     | "crash NODE"
   deliver   | "deliver [COUNT]"
   trace     | "trace OBJECT"
   timeout   | "timeout"
@@ -71,6 +73,7 @@ pub fn parse(line: [u8], names: Names) -> Command? {
     :resume => :fault(:resume(route(verb, operands, names)))
     :lose => :fault(:lose(route(verb, operands, names)))
     :duplicate => :fault(:duplicate(route(verb, operands, names)))
+    :crash if operands is [node] => :crash(node_named(node, names))
     :deliver if operands.is_empty() => :deliver(none)
     :deliver if operands is [word] and word.to_int() is some(count) and count >= 0 =>
       :deliver(count)

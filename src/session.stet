@@ -1,7 +1,8 @@
 // Runs a script on a cluster.
-import ./cluster { Action, Cluster }
+import ./cluster { Action, Cluster, Misuse }
 import ./ids { ObjectId }
 import ./names { Names }
+import ./node { Refusal }
 import ./report
 import ./script { Command, Mistake }
 
@@ -33,7 +34,15 @@ pub fn run(source: [u8], shows_messages: Bool = false) -> Outcome {
 
 fn Session.run_line(edit self, line: [u8]) {
   command = script.parse(line, @names) else return
-  @obey(command)
+  @obey(command) catch Misuse(misuse) {
+    message = match misuse {
+      :down(node) => "{@names.node(node)} is down"
+      :lost(object) => "{@names.object(object)} was lost"
+    }
+
+    fail Mistake { message }
+  }
+
   @print_progress()
 }
 
@@ -43,6 +52,7 @@ fn Session.obey(edit self, command: Command) {
     :create(name, at) => @names.add_object(name, @cluster.create(at))
     :act(action) => @act(action)
     :fault(fault) => @cluster.apply(fault)
+    :crash(node) => @cluster.crash(node)
     :deliver(none) => @cluster.deliver_all()
     :deliver(some(count)) => for _ in 0..count {
       if not @cluster.step() { break }
@@ -56,7 +66,7 @@ fn Session.obey(edit self, command: Command) {
 }
 
 fn Session.act(edit self, action: Action) {
-  @cluster.act(action) catch refusal {
+  @cluster.act(action) catch Refusal(refusal) {
     message = match refusal {
       :not_held(node, object) => {
         hint = if @cluster.is_in_transit(object, node) { ", which is still in transit" } else { "" }
@@ -70,7 +80,7 @@ fn Session.act(edit self, action: Action) {
 }
 
 fn Session.begin_trace(edit self, suspect: ObjectId) {
-  if not @cluster.is_allocated(suspect) {
+  if @cluster.freed.has(suspect) {
     fail Mistake { message: "{@names.object(suspect)} has been freed" }
   }
 

@@ -8,6 +8,7 @@ pub type Anchor =
   | program(NodeId)
   | in_transit(from: NodeId, to: NodeId)
   // The rest keep garbage that the nodes can't yet tell is garbage.
+  | kept_for_crashed(NodeId)
   | awaited_receipt(by: NodeId, from: NodeId)
   | awaited_release(by: NodeId, from: NodeId)
   | dead_cycle
@@ -15,23 +16,33 @@ pub type Anchor =
 // A chain has `length` objects, which are found by going backward through `previous`.
 pub data Chain { anchor: Anchor, length: Int = 1, previous: ObjectId? = none }
 
-pub type Survivors { pub readonly chains: Map<ObjectId, Chain> = Map() }
+pub type Survivors {
+  pub readonly chains: Map<ObjectId, Chain> = Map(),
+  // The lost objects that a program or a message can reach. No chain goes on from one.
+  pub readonly broken_chains: Map<ObjectId, Chain> = Map(),
+}
 
 pub fn Survivors.of(cluster: Cluster) -> Survivors {
   var survivors = Survivors {}
   survivors.spread(cluster, held_by_programs(cluster))
-  survivors.spread(cluster, transferred(cluster, has_arrived: false))
-  survivors.spread(cluster, transferred(cluster, has_arrived: true))
+  survivors.spread(cluster, in_transit(cluster))
+  survivors.spread(cluster, kept_for_crashed(cluster))
+  survivors.spread(cluster, awaiting_receipts(cluster))
   survivors.spread(cluster, listed_in_vain(cluster))
   survivors.add_dead_cycles(cluster)
   survivors
 }
 
+// The object must have a chain of one kind or the other.
+pub fn Survivors.chain(self, object: ObjectId) -> Chain {
+  @chains.get(object) else @broken_chains[object]
+}
+
 // The end of an object's chain, with at most `count` objects, of which it is the last.
 pub fn Survivors.last_links(self, object: ObjectId, count: Int) -> List<ObjectId> {
   var links: List<ObjectId> = [object]
-  for index in 1..min(count, @chains[object].length) {
-    links.push(@chains[links[index - 1]].previous else panic("a chain is as long as it says"))
+  for index in 1..min(count, @chain(object).length) {
+    links.push(@chain(links[index - 1]).previous else panic("a chain is as long as it says"))
   }
 
   links.reversed()
@@ -57,7 +68,11 @@ fn Survivors.spread(edit self, cluster: Cluster, starts: [(ObjectId, Anchor)]) {
 fn Survivors.add(edit self, cluster: Cluster, object: ObjectId, chain: Chain) {
   if cluster.is_allocated(object) {
     if not @chains.has(object) { @chains[object] = chain }
-  } else if chain.anchor is not :awaited_release(_, _) | :dead_cycle {
+  } else if cluster.lost.has(object) {
+    if chain.anchor is :program(_) | :in_transit(_, _) and not @broken_chains.has(object) {
+      @broken_chains[object] = chain
+    }
+  } else if chain.anchor is not :kept_for_crashed(_) | :awaited_release(_, _) | :dead_cycle {
     // Only garbage can refer to a freed object, when its owner has yet to hear a trace's verdict.
     panic("an object was freed while it could be reached")
   }
@@ -100,18 +115,32 @@ fn held_by_programs(cluster: Cluster) -> List<(ObjectId, Anchor)> {
   starts
 }
 
-fn transferred(cluster: Cluster, has_arrived: Bool) -> List<(ObjectId, Anchor)> {
+fn in_transit(cluster: Cluster) -> List<(ObjectId, Anchor)> {
+  cluster.transits().map(transit => (transit.object, Anchor.in_transit(transit.from, transit.to)))
+}
+
+// Objects that were sent to a crashed node with no receipt, or whose owners still list one.
+fn kept_for_crashed(cluster: Cluster) -> List<(ObjectId, Anchor)> {
+  var starts = List<(ObjectId, Anchor)>()
+  if not cluster.has_had_crash() { return starts }  // only to save time
+  for node in cluster.nodes {
+    for (object, peer) in node.kept_for_others() {
+      if cluster.has_crashed(peer) { starts.push((object, :kept_for_crashed(peer))) }
+    }
+  }
+
+  starts
+}
+
+fn awaiting_receipts(cluster: Cluster) -> List<(ObjectId, Anchor)> {
   var starts = List<(ObjectId, Anchor)>()
   for node in cluster.nodes {
     for transfer, object in node.transfers {
-      if cluster.has_arrived(node.id, transfer) != has_arrived { continue }
-      anchor: Anchor = if has_arrived {
-        :awaited_receipt(node.id, transfer.peer)
-      } else {
-        :in_transit(node.id, transfer.peer)
+      if cluster.has_crashed(transfer.peer) or not cluster.has_arrived(node.id, transfer) {
+        continue
       }
 
-      starts.push((object, anchor))
+      starts.push((object, :awaited_receipt(node.id, transfer.peer)))
     }
   }
 
@@ -123,6 +152,7 @@ fn listed_in_vain(cluster: Cluster) -> List<(ObjectId, Anchor)> {
   var starts = List<(ObjectId, Anchor)>()
   for object in cluster.allocated() {
     for holder in cluster.entry(object).holders.nodes() {
+      if cluster.has_crashed(holder) { continue }
       if cluster.nodes[Int(holder)].heap.entries.has(object) { continue }
       starts.push((object, :awaited_release(object.owner, holder)))
     }

@@ -1,0 +1,117 @@
+// Whole scripts in which nodes crash.
+import ./session
+
+// Runs a script that has "; " between its lines, and must be free of mistakes.
+fn printed(script: Str) -> Text {
+  outcome = session.run(script.replace("; ", "\n"))
+  expect outcome.stop is none
+  outcome.output
+}
+
+fn first_line(script: Str) -> Text { printed(script).lines()[0] }
+
+fn mistake_in(script: Str) -> Text {
+  session.run(script.replace("; ", "\n")).stop?.message else "none"
+}
+
+// Only the program at b holds x@a.
+const lent = "nodes a b c d; new x at a; send x from a to b; deliver; drop x at a"
+
+test "a crash loses a node's objects, and what the others kept for it stays" {
+  script = "{lent}; new w at b; new y at b; new v at b; send y from b to a; deliver; drop w at b"
+  expect printed("{script}; crash b") == """
+    freed: 1
+      w@b: no references left
+    lost: 2
+      y@b: program at a -> y@b
+      v@b: out of reach
+    surviving: 1
+      x@a: kept for crashed b -> x@a
+
+    """
+}
+
+test "a report has no part for lost objects if there are none" {
+  expect printed("{lent}; crash c") == "freed: 0\nsurviving: 1\n  x@a: program at b -> x@a\n"
+}
+
+test "a chain starts at a message only if that can still arrive" {
+  (lines, anchor) = each(
+    ("crash b", "message from b to c"),
+    ("delay reference from b to c; deliver; crash b", "message from b to c"),
+    ("crash b; deliver", "program at c"),
+    ("lose reference from b to c; deliver; crash b", "kept for crashed b"),
+    ("crash b; silence c; deliver", "kept for crashed b"),
+    ("duplicate reference from b to c; crash b; deliver 1; drop x at c", "kept for crashed b"),
+    ("drop x at b; crash c", "kept for crashed c"),
+  )
+  expect first_line("{lent}; send x from b to c; {lines}; why x") == "x@a survives: {anchor} -> x@a"
+}
+
+test "a crashed node ranks after programs and messages, and before receipts" {
+  (lines, chain) = each(
+    ("deliver", "program at c -> p@a -> x@a"),
+    ("", "message from a to c -> p@a -> x@a"),
+    ("deliver 1; drop p at c", "kept for crashed b -> x@a"),
+  )
+  script = "nodes a b c; new x at a; new p at a; link p -> x; send x from a to b; deliver; crash b"
+  expect first_line("{script}; drop x at a; send p from a to c; drop p at a; {lines}; why x")
+    == "x@a survives: {chain}"
+  expect first_line(
+    "{lent}; send x from b to c; drop x at b; deliver 1; drop x at c; crash b; why x"
+  ) == "x@a survives: kept for crashed b -> x@a"
+}
+
+test "only a program or a message can reach a lost object" {
+  (lines, chain) = each(
+    ("", "program at a -> p@a -> y@b"),
+    ("send p from a to c; drop p at a", "message from a to c -> p@a -> y@b"),
+    ("send p from a to b; drop p at a", "out of reach"),
+    ("link p -> p; drop p at a", "out of reach"),
+  )
+  script = "nodes a b c; new p at a; new y at b; send y from b to a; deliver; link p -> y"
+  expect first_line("{script}; drop y at a; crash b; {lines}; why y") == "y@b was lost: {chain}"
+}
+
+test "a summary shortens a lost object's long chain, and why gives all of it" {
+  var script = "nodes a b; new 9 at b; send 9 from b to a; deliver"
+  for n in reverse 0..9 {
+    script.add("; new {n} at a; link {n} -> {n + 1}; drop {n + 1} at a")
+  }
+
+  output = printed("{script}; crash b; why 9")
+  end = "2@a -> 3@a -> 4@a -> 5@a -> 6@a -> 7@a -> 8@a -> 9@b"
+  expect output.starts_with("9@b was lost: program at a -> 0@a -> 1@a -> {end}\n")
+  expect output.contains("lost: 1\n  9@b: program at a -> (2 more) -> {end}\n")
+}
+
+test "what's kept for a crashed node may refer to an object that a trace has freed" {
+  // x is in a dead cycle with y@b, and has a field for z@c. Only c hears the verdict.
+  script = """
+    nodes a b c; new x at a; new y at b; new z at c
+    send x from a to b; send y from b to a; send z from c to a; deliver
+    link x -> y; link y -> x; link x -> z
+    drop x at a; drop y at a; drop z at a; drop x at b; drop y at b; drop z at c
+    delay free from c to a; delay free from c to b; trace z; deliver; crash b
+    """
+  expect printed(script).ends_with("surviving: 1\n  x@a: kept for crashed b -> x@a\n")
+}
+
+test "a node that's down does nothing, and a lost object has no fields" {
+  (line, message) = each(
+    ("new v at b", "b is down"),
+    ("drop x at b", "b is down"),
+    ("send x from b to a", "b is down"),
+    ("crash b", "b is down"),
+    ("trace y", "y was lost"),
+    ("link y -> x", "y was lost"),
+    ("unlink y -> x", "y was lost"),
+    ("load y -> x", "y was lost"),
+    ("trace w", "w has been freed"),
+    ("link w -> x", "the program at b doesn't hold w"),
+    ("drop y at c", "the program at c doesn't hold y, which is still in transit"),
+    ("crash", "expected 'crash NODE'"),
+  )
+  script = "{lent}; new y at b; link y -> x; new w at b; drop w at b; send y from b to c"
+  expect mistake_in("{script}; crash b; {line}") == message
+}
