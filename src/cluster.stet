@@ -1,4 +1,5 @@
 // Several nodes, joined by the simulated network.
+import ./burials { Burials }
 import ./heap { Entry }
 import ./ids { NodeId, ObjectId }
 import ./messages { Envelope }
@@ -16,7 +17,7 @@ pub type Action =
 pub type News = message(Envelope, Fate) | verdict(suspect: ObjectId, Verdict)
 
 // What can't be done in the wake of a crash.
-pub type Misuse = down(NodeId) | lost(ObjectId)
+pub type Misuse = down(NodeId) | running(NodeId) | lost(ObjectId)
 
 // A reference that has been sent, and can still arrive.
 pub data Transit { object: ObjectId, from: NodeId, to: NodeId }
@@ -24,6 +25,7 @@ pub data Transit { object: ObjectId, from: NodeId, to: NodeId }
 pub type Cluster {
   pub readonly nodes: List<Node> = [],
   network: Network = Network.new(),
+  burials: Burials = Burials.new(),
   pub readonly freed: Map<ObjectId, Cause> = Map(),  // in the order they went
   pub readonly lost: Set<ObjectId> = Set(),
   pub readonly last_verdicts: Map<ObjectId, Verdict> = Map(),
@@ -36,7 +38,7 @@ pub fn Cluster.new(records_traffic: Bool = false) -> Cluster { Cluster { records
 
 pub fn Cluster.add_node(edit self) -> NodeId {
   id = NodeId(@nodes.size)
-  @nodes.push(Node.new(id))
+  @nodes.push(Node.new(id, @burials))
   id
 }
 
@@ -70,6 +72,8 @@ pub fn Cluster.has_arrived(self, from: NodeId, transfer: Transfer) -> Bool {
 pub fn Cluster.transits(self) -> List<Transit> {
   var transits = List<Transit>()
   for node in @nodes {
+    if @burials.has(node.id) { continue }
+
     // A running node repeats a reference that's lost, but a crashed one can't.
     sent = if @has_crashed(node.id) {
       @network.references_from(node.id)
@@ -136,6 +140,18 @@ pub fn Cluster.crash(edit self, id: NodeId) {
   @lost.extend(own_objects(@nodes[Int(id)]))
   @nodes[Int(id)] = Node.new(id)
   @network.crash(id)
+}
+
+// Tells every running node at once, even a silent one.
+pub fn Cluster.bury(edit self, dead: NodeId) {
+  if not @has_crashed(dead) { fail Misuse.running(dead) }
+  if @burials.has(dead) { return }
+  unburied = @nodes.map(node => node.id).filter(id => id != dead and not @burials.has(id))
+  @burials.add(dead, unburied)
+  @network.bury(dead)
+  for id in unburied {
+    if not @has_crashed(id) { @run(id, node => node.bury(dead, unburied)) }
+  }
 }
 
 // Lets the next message come up. Returns false if there's none.

@@ -43,6 +43,7 @@ test "a chain starts at a message only if that can still arrive" {
     ("lose reference from b to c; deliver; crash b", "kept for crashed b"),
     ("crash b; silence c; deliver", "kept for crashed b"),
     ("duplicate reference from b to c; crash b; deliver 1; drop x at c", "kept for crashed b"),
+    ("crash b; bury b", "kept for crashed b"),
     ("drop x at b; crash c", "kept for crashed c"),
   )
   expect first_line("{lent}; send x from b to c; {lines}; why x") == "x@a survives: {anchor} -> x@a"
@@ -114,4 +115,158 @@ test "a node that's down does nothing, and a lost object has no fields" {
   )
   script = "{lent}; new y at b; link y -> x; new w at b; drop w at b; send y from b to c"
   expect mistake_in("{script}; crash b; {line}") == message
+}
+
+test "a burial frees what was kept for the crashed node" {
+  script = "nodes a b; new x at a; new y at b; send x from a to b; send y from b to a; deliver"
+  expect printed("{script}; drop x at a; crash b; collect; report; bury b") == """
+    freed: 0
+    lost: 1
+      y@b: program at a -> y@b
+    surviving: 1
+      x@a: kept for crashed b -> x@a
+    freed: 1
+      x@a: no references left
+    lost: 1
+      y@b: program at a -> y@b
+    surviving: 0
+
+    """
+}
+
+test "a cycle that a crashed node held is traced after the burial" {
+  script = """
+    nodes a b c; new p at a; new y at b; new x at a; new z at c
+    send y from b to a; send x from a to b; send x from a to c; send z from c to a; deliver
+    link p -> y; link y -> x; link x -> z; link z -> x
+    drop y at a; drop y at b; drop x at a; drop x at b; drop x at c; drop z at a; drop z at c
+    deliver; crash b; trace x; deliver; timeout; why z; bury b; collect; why y; unlink p -> y
+    """
+  expect printed(script) == """
+    trace of x: no answer from b
+    z@c survives: kept for crashed b -> x@a -> z@c
+    y@b was lost: program at a -> p@a -> y@b
+    freed: 2
+      x@a: found dead by the trace of x
+      z@c: found dead by the trace of x
+    lost: 1
+      y@b: out of reach
+    surviving: 1
+      p@a: program at a -> p@a
+
+    """
+}
+
+test "a reference from a crashed node counts only if it arrives before the burial" {
+  script = """
+    nodes a b c; new x at a; new w at a; send x from a to b; send w from a to b; deliver
+    drop x at a; drop w at a; send x from b to c; send w from b to c
+    crash b; why w; deliver 1; bury b
+    """
+  expect printed(script) == """
+    w@a survives: message from b to c -> w@a
+    freed: 1
+      w@a: no references left
+    surviving: 1
+      x@a: program at c -> x@a
+
+    """
+}
+
+const x_is_freed = "freed: 1\n  x@a: no references left\nsurviving: 0\n"
+
+test "what a buried node passed on stays while its new holder isn't listed yet" {
+  script = """
+    nodes a b c; new x at a; send x from a to b; deliver; drop x at a
+    delay register from c to a; send x from b to c; deliver; crash b; bury b; collect; why x
+    resume register from c to a; collect; why x; drop x at c
+    """
+  expect printed(script) == "x@a survives: program at c -> x@a\n".repeat(2) + x_is_freed
+}
+
+test "it stays even if it's passed on again, to a node that has answered the inquiry" {
+  script = """
+    {lent}; delay register from c to a; delay register from d to a; send x from b to c; deliver
+    crash b; bury b; deliver; send x from c to d; deliver; crash c; bury c; collect; why x
+    resume register from c to a; resume register from d to a; collect; drop x at d
+    """
+  expect printed(script) == "x@a survives: program at d -> x@a\n" + x_is_freed
+}
+
+test "an answer from before the latest burial doesn't count, however late it comes" {
+  script = """
+    {lent}; delay register from c to a; delay register from d to a; delay cleared from d to a
+    send x from b to c; deliver; crash b; bury b; deliver; send x from c to d; deliver
+    crash c; bury c; resume cleared from d to a; collect; why x
+    """
+  expect first_line(script) == "x@a survives: program at d -> x@a"
+}
+
+test "a sender goes on protecting what a buried node passed on before it was listed" {
+  script = """
+    {lent}; delay register from c to a; delay register from d to a
+    send x from b to c; drop x at b; deliver; send x from c to d; deliver
+    crash c; bury c; collect; why x; resume register from d to a; collect; drop x at d
+    """
+  expect printed(script) == "x@a survives: program at d -> x@a\n" + x_is_freed
+}
+
+test "what was kept for a buried node waits for an unburied one, and other garbage doesn't" {
+  cycle = """
+    new p at a; new q at d; send p from a to d; send q from d to a; deliver
+    link p -> q; link q -> p; drop p at a; drop q at a; drop p at d; drop q at d
+    """
+  expect printed("{lent}; crash b; crash c; bury b; {cycle}; collect; report; bury c") == """
+    freed: 2
+      p@a: found dead by the trace of p
+      q@d: found dead by the trace of p
+    surviving: 1
+      x@a: kept for crashed b -> x@a
+    freed: 3
+      p@a: found dead by the trace of p
+      q@d: found dead by the trace of p
+      x@a: no references left
+    surviving: 0
+
+    """
+}
+
+test "an inquiry is repeated until it's answered" {
+  lines = each(
+    "lose inquire from a to c; lose inquire from a to c; bury b",
+    "lose cleared from c to a; lose cleared from c to a; bury b",
+    "duplicate cleared from c to a; bury b; bury b",
+    "delay cleared from c to a; bury b; collect; resume cleared from c to a",
+    "silence a; bury b; collect; wake a",
+  )
+  expect printed("{lent}; crash b; {lines}") == x_is_freed
+}
+
+test "an inquiry's messages are shown, and only a node that keeps something sends one" {
+  script = "{lent}; crash b; bury b; bury b".replace("; ", "\n")
+  expect session.run(script, shows_messages: true).output.ends_with("""
+    b to a: receipt #0
+    a to c: inquire #1
+    a to d: inquire #1
+    c to a: cleared #1
+    d to a: cleared #1
+    {x_is_freed}
+    """)
+}
+
+test "what's sent to a buried node isn't kept, even by a node that was added later" {
+  (before, sender) = each(("", "a"), ("send x from a to b", "a"), ("", "e"))
+  script = "nodes a b; new x at a; {before}; crash b; bury b; nodes e; send x from a to e; deliver"
+  expect printed("{script}; send x from {sender} to b; drop x at a; drop x at e") == x_is_freed
+}
+
+test "only a node that's down can be buried" {
+  script = """
+    nodes a b; new x at a; send x from a to b; deliver; drop x at a
+    silence b; collect; why x; bury b
+    """
+  expect session.run(script.replace("; ", "\n")) == session.Outcome {
+    output: "x@a survives: program at b -> x@a\n",
+    stop: session.Stop { line_number: 9, message: "b is running" },
+  }
 }

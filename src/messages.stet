@@ -9,6 +9,8 @@ pub type Message =
   | registered(object: ObjectId, number: Int)
   | release(object: ObjectId, number: Int)  // ends the registration with that number
   | released(object: ObjectId, number: Int)
+  | inquire(burial_count: Int)  // asks for `cleared`, before dropping what was kept for the buried
+  | cleared(burial_count: Int)  // no reference that came from one of them awaits its registration
   // The rest belong to a trace, which has a number from the node that began it.
   | probe(number: Int, objects: List<ObjectId>)
   | answer(number: Int, findings: List<(ObjectId, Finding)>)
@@ -32,6 +34,8 @@ pub type Kind =
   | confirm
   | changed
   | free
+  | inquire
+  | cleared
 
 pub fn Message.kind(self) -> Kind {
   match self {
@@ -41,6 +45,8 @@ pub fn Message.kind(self) -> Kind {
     :registered(_, _) => :registered
     :release(_, _) => :release
     :released(_, _) => :released
+    :inquire(_) => :inquire
+    :cleared(_) => :cleared
     :probe(_, _) => :probe
     :answer(_, _) => :answer
     :recheck(_, _) => :recheck

@@ -20,6 +20,7 @@ pub type Network {
   queue: Deque<Envelope> = Deque(),
   silent: Set<NodeId> = Set(),
   pub readonly crashed: Set<NodeId> = Set(),  // Every message to one of these is lost.
+  buried: Set<NodeId> = Set(),                // So is every message from one of these.
   delayed: Map<Route, List<Envelope>> = Map(),
   to_lose: Map<Route, Int> = Map(),
   to_duplicate: Map<Route, Int> = Map(),
@@ -44,6 +45,8 @@ pub fn Network.apply(edit self, fault: Fault) {
 }
 
 pub fn Network.crash(edit self, node: NodeId) { @crashed.add(node) }
+
+pub fn Network.bury(edit self, node: NodeId) { @buried.add(node) }
 
 // The references from one node that are queued or held back, with their receivers and numbers.
 pub fn Network.references_from(self, sender: NodeId) -> List<(ObjectId, NodeId, Int)> {
@@ -70,9 +73,13 @@ pub fn Network.next(edit self) -> (Envelope, Fate)? {
       and spends_one(old @to_duplicate, @to_duplicate, route_of(next))
   }
 
-  // A message gets through unless a fault was ordered for it, or its receiver has crashed.
+  // A message gets through unless a fault was ordered for it, its receiver has crashed or its
+  // sender has been buried.
   claim if result is some((next, fate)) {
-    (fate is :delivered) == not ((old self).has_fault_on(route_of(next)) or @crashed.has(next.to))
+    (fate is :delivered)
+      == not ((old self).has_fault_on(route_of(next))
+        or @crashed.has(next.to)
+        or @buried.has(next.from))
   }
 
   envelope = try @queue.pop_front()
@@ -80,7 +87,7 @@ pub fn Network.next(edit self) -> (Envelope, Fate)? {
   if use_one(edit @to_duplicate, route) { @post(envelope) }
   is_singled_out = use_one(edit @to_lose, route)
 
-  if @crashed.has(envelope.to) { return (envelope, :lost) }
+  if @crashed.has(envelope.to) or @buried.has(envelope.from) { return (envelope, :lost) }
   if @silent.has(route.from) or @silent.has(route.to) { return (envelope, :lost) }
   if is_singled_out {
     @single_losses += 1

@@ -42,8 +42,11 @@ test "delayed messages come when their route resumes" {
   expect network.drain() == [0, 1]
 }
 
-test "a crashed node gets nothing, but what it had sent still comes" {
+test "a crashed node gets nothing, but what it had sent still comes until it's buried" {
   var network = network_with([])
   network.crash(route.from)
+  var later = copy network
   expect network.drain() == [0, 1]
+  later.bury(route.from)
+  expect later.drain() == []
 }

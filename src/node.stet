@@ -3,9 +3,10 @@
 // A reference is protected all the way from one program to another. The sender's entry stays
 // anchored until it gets a receipt, and the receiver sends that only when the owner has listed it,
 // or when it has no more use for the reference.
-part node_rules, node_safety, node_tracing
+part node_burials, node_rules, node_safety, node_tracing
 
 import ./arrivals { Arrivals }
+import ./burials { Burials }
 import ./heap { Heap }
 import ./holders { Notice }
 import ./ids { NodeId, ObjectId, Place }
@@ -38,12 +39,19 @@ pub type Node {
   pub readonly transfers: Map<Transfer, ObjectId> = Map(),  // sent, with no receipt yet
   arrivals: Map<NodeId, Arrivals> = Map(),
 
-  registrations: Map<ObjectId, Int> = Map(),            // one for each remote object in the heap
+  registrations: Map<ObjectId, Int> = Map(),  // one for each remote object, unless it's lost
   owed_receipts: Map<ObjectId, Set<Transfer>> = Map(),  // one for each unanswered registration
   unanswered_releases: Set<(ObjectId, Int)> = Set(),
 
   traces: Map<Int, Trace> = Map(),  // those that it began, and that are still open
   survey: Survey? = none,           // only during a round
+
+  burials: Burials,
+  // those that a buried node sent, whose registration is unanswered
+  orphans: Set<ObjectId> = Set(),
+  inquirers: Set<NodeId> = Set(),  // those that wait for it to have no orphans
+  uncleared: Set<NodeId> = Set(),  // those that have yet to answer its own inquiry
+  written_off_count: Int = 0,      // It keeps nothing for the first this many buried nodes.
 
   // Every message that it has ever sent, and every one that it has been given.
   said: ProofOnly<SpecSet<Envelope>> = proof_only(SpecSet<Envelope>()),
@@ -124,7 +132,7 @@ pub type Node {
     every node in tracing.confirmed { @has_heard(node, :confirm(number)) }
   }
 
-pub fn Node.new(id: NodeId) -> Node { Node { id } }
+pub fn Node.new(id: NodeId, take burials: Burials = Burials.new()) -> Node { Node { id, burials } }
 
 pub fn Node.take_output(edit self) -> Output { replace(edit @output, Output {}) }
 
@@ -197,6 +205,7 @@ pub fn Node.send(edit self, object: ObjectId, to: NodeId) {
   @transfers[transfer] = object
   @heard_before = proof_only(@heard_before.with_entry(transfer, @heard))
   @post(to, :reference(object, number))
+  if @burials.has(to) { @give_up_transfer(transfer) }
 }
 
 fn Node.sent_count(self, to: NodeId) -> Size { @sent_counts.get(to) else 0 }
@@ -226,7 +235,9 @@ fn Node.handle(edit self, from: NodeId, message: Message) {
 
   @heard = proof_only(@heard.with_key(Envelope { from, to: @id, message }))
   match message {
-    :reference(object, number) => @accept(object, Transfer { peer: from, number })
+    :reference(object, number) => if not @burials.has(from) {
+      @accept(object, Transfer { peer: from, number })
+    }
     :receipt(number) => @end_transfer(Transfer { peer: from, number })
     // A registration for an object that has gone was released before it got here.
     :register(object, number) => if @heap.entries.has(object) {
@@ -245,6 +256,8 @@ fn Node.handle(edit self, from: NodeId, message: Message) {
       @post(from, :released(object, number))
     }
     :released(object, number) => @unanswered_releases.swap_remove((object, number))
+    :inquire(count) => if count == @burials.count() { @inquirers.add(from) }
+    :cleared(count) => @note_cleared(from, count)
     :probe(number, objects) => @post(from, :answer(number, probes.answer(@heap, @id, objects)))
     :answer(number, findings) => @note_answer(from, number, findings)
     :recheck(number, versions) => match probes.find_change(@heap, versions) {
@@ -259,9 +272,10 @@ fn Node.handle(edit self, from: NodeId, message: Message) {
   }
 }
 
-// Repeats each reference, registration and release that has had no answer.
+// Repeats each reference, registration, release and inquiry that has had no answer.
 pub fn Node.resend(edit self) {
   for transfer, object in copy @transfers {
+    if @burials.has(transfer.peer) { continue }
     @post(transfer.peer, :reference(object, transfer.number))
   }
 
@@ -271,6 +285,10 @@ pub fn Node.resend(edit self) {
 
   for (object, number) in @unanswered_releases.keys() {
     @post(object.owner, :release(object, number))
+  }
+
+  for node in @uncleared.keys() {
+    if node != @id { @post(node, :inquire(@burials.count())) }
   }
 }
 
@@ -304,7 +322,10 @@ fn Node.accept(edit self, object: ObjectId, transfer: Transfer) {
 fn Node.hold(edit self, object: ObjectId, transfer: Transfer) {
   proved require @has_arrived(object, transfer) and @withholds_receipt(object, transfer)
 
-  if not @heap.entries.has(object) { @register(object, transfer) }
+  if not @heap.entries.has(object) and not @burials.has(object.owner) {
+    @register(object, transfer)
+  }
+
   @heap.hold(object)
 }
 
@@ -353,21 +374,31 @@ fn Node.send_receipts(edit self, object: ObjectId) {
   proved require @needs_no_protection(object)
 
   owed = @owed_receipts.swap_remove(object) else return
+  @orphans.swap_remove(object)
   for transfer in owed { @post(transfer.peer, :receipt(transfer.number)) }
 }
 
 // Handles the node's messages to itself, and frees or releases whatever is left with no references.
 fn Node.settle(edit self) {
-  while @to_self.pop_front() is some(message) {
+  loop {
     invariant keeps_holds(old @heap, @heap) and keeps_fields(old @heap, @heap, @id)
 
-    @handle(@id, message)
-  }
+    if @to_self.pop_front() is some(message) {
+      @handle(@id, message)
+      continue
+    }
 
+    @sweep()
+    @answer_inquiries()
+    if @to_self.is_empty() { return }
+  }
+}
+
+fn Node.sweep(edit self) {
   for object in @heap.sweep() {
     if object.owner == @id {
       @output.events.push(:freed(object, :unreferenced))
-    } else {
+    } else if not @burials.has(object.owner) {
       @release(object)
     }
   }

@@ -114,7 +114,7 @@ fn verdict_text(verdict: Verdict, names: Names) -> Text {
 
 fn subject(message: Message, names: Names) -> Text {
   match message {
-    :receipt(number) | :confirm(number) => "#{number}"
+    :receipt(number) | :confirm(number) | :inquire(number) | :cleared(number) => "#{number}"
     :reference(object, number)
       | :register(object, number)
       | :registered(object, number)

@@ -11,6 +11,7 @@ pub type Command =
   | act(Action)
   | fault(Fault)
   | crash(NodeId)
+  | bury(NodeId)
   | deliver(count: Int?)
   | begin_trace(ObjectId)
   | time_out
@@ -36,6 +37,7 @@ table Verb  | form: Str {
   lose      | "lose KIND from NODE to NODE"
   duplicate | "duplicate KIND from NODE to NODE"
   crash     | "crash NODE"
+  bury      | "bury NODE"
   deliver   | "deliver [COUNT]"
   trace     | "trace OBJECT"
   timeout   | "timeout"
@@ -74,6 +76,7 @@ pub fn parse(line: [u8], names: Names) -> Command? {
     :lose => :fault(:lose(route(verb, operands, names)))
     :duplicate => :fault(:duplicate(route(verb, operands, names)))
     :crash if operands is [node] => :crash(node_named(node, names))
+    :bury if operands is [node] => :bury(node_named(node, names))
     :deliver if operands.is_empty() => :deliver(none)
     :deliver if operands is [word] and word.to_int() is some(count) and count >= 0 =>
       :deliver(count)

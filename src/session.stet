@@ -37,6 +37,7 @@ fn Session.run_line(edit self, line: [u8]) {
   @obey(command) catch Misuse(misuse) {
     message = match misuse {
       :down(node) => "{@names.node(node)} is down"
+      :running(node) => "{@names.node(node)} is running"
       :lost(object) => "{@names.object(object)} was lost"
     }
 
@@ -53,6 +54,7 @@ fn Session.obey(edit self, command: Command) {
     :act(action) => @act(action)
     :fault(fault) => @cluster.apply(fault)
     :crash(node) => @cluster.crash(node)
+    :bury(node) => @cluster.bury(node)
     :deliver(none) => @cluster.deliver_all()
     :deliver(some(count)) => for _ in 0..count {
       if not @cluster.step() { break }

@@ -1,0 +1,74 @@
+// What a node does about the nodes that have been buried.
+//
+// It can't just drop what it kept for one. The dead node may have passed a reference on, and was to
+// protect it until the new holder had been listed. Such a reference is an orphan. So the node first
+// inquires of every unburied node, and each answers when it has no orphans. Nothing more can arrive
+// from the dead, so that stays true until the next burial, which starts the inquiry again.
+part of node
+
+pub fn Node.bury(edit self, dead: NodeId, unburied: [NodeId]) {
+  require not @burials.has(dead)
+
+  for object, owed in @owed_receipts {
+    if owed.any(transfer => transfer.peer == dead) { @orphans.add(object) }
+  }
+
+  @burials.add(dead, unburied)
+  @uncleared = Set()
+
+  // Its objects are lost, so a reference to one needs no registration and no protection.
+  @unanswered_releases.retain(((object, _)) => object.owner != dead)
+  for object in @registrations.keys() {
+    if object.owner != dead { continue }
+    @registrations.swap_remove(object)
+    @send_receipts(object)
+  }
+
+  if @kept_for_others().any(((_, peer)) => @burials.has(peer)) { @begin_inquiry() }
+  @settle()
+}
+
+// A reference that's sent to a buried node is kept no longer than the rest of what it had.
+fn Node.give_up_transfer(edit self, transfer: Transfer) {
+  if @has_written_off(transfer.peer) { @end_transfer(transfer) } else { @begin_inquiry() }
+  @settle()
+}
+
+fn Node.has_written_off(self, node: NodeId) -> Bool {
+  @burials.has_among_first(@written_off_count, node)
+}
+
+// Does nothing if one is open. The node asks itself too.
+fn Node.begin_inquiry(edit self) {
+  if not @uncleared.is_empty() { return }
+  @uncleared = Set.of(@burials.unburied + [@id])
+  for node in @uncleared.keys() { @post(node, :inquire(@burials.count())) }
+}
+
+fn Node.answer_inquiries(edit self) {
+  if @inquirers.is_empty() or not @orphans.is_empty() { return }
+  for node in replace(edit @inquirers, Set()) { @post(node, :cleared(@burials.count())) }
+}
+
+// An answer from before the latest burial doesn't count.
+fn Node.note_cleared(edit self, from: NodeId, count: Int) {
+  if count != @burials.count() or not @uncleared.swap_remove(from) { return }
+  if @uncleared.is_empty() { @write_off() }
+}
+
+// Drops all that it has kept for buried nodes, as if they had sent their receipts and releases.
+fn Node.write_off(edit self) {
+  @written_off_count = @burials.count()
+  for transfer in @transfers.keys() {
+    if @burials.has(transfer.peer) { @end_transfer(transfer) }
+  }
+
+  for (object, peer) in @kept_for_others() {
+    if @burials.has(peer) { @unlist(object, peer) }
+  }
+}
+
+fn Node.unlist(edit self, object: ObjectId, holder: NodeId) {
+  number = @heap.entries[object].holders.listings[holder].number
+  @heap.hear(object, Notice { node: holder, number, is_release: true })
+}
