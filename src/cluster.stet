@@ -23,7 +23,7 @@ pub type Misuse = down(NodeId) | running(NodeId) | lost(ObjectId)
 pub data Transit { object: ObjectId, from: NodeId, to: NodeId }
 
 pub type Cluster {
-  pub readonly nodes: List<Node> = [],
+  pub readonly nodes: List<Node> = [],  // the latest life of each machine
   network: Network = Network.new(),
   burials: Burials = Burials.new(),
   pub readonly freed: Map<ObjectId, Cause> = Map(),  // in the order they went
@@ -42,6 +42,8 @@ pub fn Cluster.add_node(edit self) -> NodeId {
   id
 }
 
+fn Cluster.node_ids(self) -> List<NodeId> { @nodes.map(node => node.id) }
+
 // What has happened since the last call.
 pub fn Cluster.take_news(edit self) -> List<News> { replace(edit @news, []) }
 
@@ -50,7 +52,9 @@ pub fn Cluster.has_crashed(self, id: NodeId) -> Bool { @network.crashed.has(id) 
 pub fn Cluster.has_had_crash(self) -> Bool { not @network.crashed.is_empty() }
 
 pub fn Cluster.is_allocated(self, object: ObjectId) -> Bool {
-  @nodes[Int(object.owner)].heap.entries.has(object)
+  // A later life of its owner may have an entry for a lost object.
+  owner = @nodes[Int(object.owner.machine)]
+  owner.id == object.owner and owner.heap.entries.has(object)
 }
 
 pub fn Cluster.allocated(self) -> List<ObjectId> { @nodes.flat_map(own_objects) }
@@ -61,12 +65,12 @@ fn own_objects(node: Node) -> List<ObjectId> {
 
 // The owner's entry for an object that's allocated.
 pub fn Cluster.entry(self, object: ObjectId) -> read Entry {
-  @nodes[Int(object.owner)].heap.entries[object]
+  @nodes[Int(object.owner.machine)].heap.entries[object]
 }
 
 // Whether this sender's reference has reached its receiver, which hasn't crashed.
 pub fn Cluster.has_arrived(self, from: NodeId, transfer: Transfer) -> Bool {
-  @nodes[Int(transfer.peer)].has_received(Transfer { peer: from, number: transfer.number })
+  @nodes[Int(transfer.peer.machine)].has_received(Transfer { peer: from, number: transfer.number })
 }
 
 pub fn Cluster.transits(self) -> List<Transit> {
@@ -96,7 +100,7 @@ pub fn Cluster.is_in_transit(self, object: ObjectId, to: NodeId) -> Bool {
 
 pub fn Cluster.create(edit self, at: NodeId) -> ObjectId {
   @check_running(at)
-  @nodes[Int(at)].create()
+  @nodes[Int(at.machine)].create()
 }
 
 pub fn Cluster.act(edit self, action: Action) {
@@ -116,6 +120,7 @@ fn Cluster.run_program(edit self, id: NodeId, work: fn(edit Node) fails Refusal)
 
 fn Cluster.run_owner(edit self, object: ObjectId, work: fn(edit Node) fails Refusal) {
   @check_not_lost(object)
+  if @has_crashed(object.owner) { fail Refusal.not_held(object.owner, object) }  // It was freed.
   @run(object.owner, work)
 }
 
@@ -137,8 +142,8 @@ pub fn Cluster.apply(edit self, fault: Fault) { @network.apply(fault) }
 // Nobody is told. The node is left with an empty memory, so its timer has nothing to do.
 pub fn Cluster.crash(edit self, id: NodeId) {
   @check_running(id)
-  @lost.extend(own_objects(@nodes[Int(id)]))
-  @nodes[Int(id)] = Node.new(id)
+  @lost.extend(own_objects(@nodes[Int(id.machine)]))
+  @nodes[Int(id.machine)] = Node.new(id)
   @network.crash(id)
 }
 
@@ -146,12 +151,20 @@ pub fn Cluster.crash(edit self, id: NodeId) {
 pub fn Cluster.bury(edit self, dead: NodeId) {
   if not @has_crashed(dead) { fail Misuse.running(dead) }
   if @burials.has(dead) { return }
-  unburied = @nodes.map(node => node.id).filter(id => id != dead and not @burials.has(id))
+  unburied = @node_ids().filter(id => id != dead and not @burials.has(id))
   @burials.add(dead, unburied)
   @network.bury(dead)
   for id in unburied {
     if not @has_crashed(id) { @run(id, node => node.bury(dead, unburied)) }
   }
+}
+
+// Returns the node that takes the dead one's place.
+pub fn Cluster.restart(edit self, dead: NodeId) -> NodeId {
+  @bury(dead)
+  id = dead.next_life()
+  @nodes[Int(id.machine)] = Node.new(id, @burials)
+  id
 }
 
 // Lets the next message come up. Returns false if there's none.
@@ -171,8 +184,8 @@ pub fn Cluster.deliver_all(edit self) {
 
 // Fires every node's timer.
 pub fn Cluster.time_out(edit self) {
-  for index in 0..@nodes.size {
-    @run(NodeId(index), node => {
+  for id in @node_ids() {
+    @run(id, node => {
       node.give_up_traces()
       node.resend()
     })
@@ -186,7 +199,7 @@ pub fn Cluster.collect(edit self) {
     @deliver_all()
     @time_out()
     @deliver_all()
-    for index in 0..@nodes.size { @run_round(NodeId(index)) }
+    for id in @node_ids() { @run_round(id) }
     if @progress() == before { return }
   }
 }
@@ -209,7 +222,7 @@ fn Cluster.progress(self) -> Int { @freed.size + @network.single_losses }
 
 // Has one node do something, and passes on what comes of it.
 fn Cluster.run<E>(edit self, id: NodeId, work: fn(edit Node) fails E) {
-  edit node = @nodes[Int(id)]
+  edit node = @nodes[Int(id.machine)]
   work(edit node)
   var output = node.take_output()
   for envelope in take output.envelopes { @network.post(envelope) }

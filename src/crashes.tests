@@ -270,3 +270,79 @@ test "only a node that's down can be buried" {
     stop: session.Stop { line_number: 9, message: "b is running" },
   }
 }
+
+test "nothing that was sent to or by a crashed node counts after its restart" {
+  script = """
+    nodes a b; new x at a; new w at a; send x from a to b; deliver
+    delay release from b to a; drop x at b; deliver; crash b; send w from a to b; drop w at a; why w
+    restart b; send x from a to b; drop x at a; deliver; resume release from b to a
+    """
+  expect printed(script) == """
+    w@a survives: kept for crashed b -> w@a
+    freed: 1
+      w@a: no references left
+    surviving: 1
+      x@a: program at b -> x@a
+
+    """
+}
+
+test "a restarted node can use a reference to what it lost, but not the object itself" {
+  script = """
+    nodes a b; new y at b; send y from b to a; deliver; crash b; restart b
+    new v at b; send v from b to a; send y from a to b; drop y at a; deliver
+    link v -> y; drop y at b; drop v at b; collect; report
+    send v from a to b; deliver; load v -> y; link y -> v
+    """
+  expect session.run(script.replace("; ", "\n")) == session.Outcome {
+    output: """
+      freed: 0
+      lost: 1
+        y@b: program at a -> v@b -> y@b
+      surviving: 1
+        v@b: program at a -> v@b
+
+      """,
+    stop: session.Stop { line_number: 20, message: "y was lost" },
+  }
+}
+
+test "a fault that was ordered for a name outlasts a restart" {
+  fault = each("silence b", "delay reference from a to b", "lose reference from a to b")
+  script = "nodes a b; new x at a; {fault}; crash b; restart b; send x from a to b; drop x at a"
+  expect first_line("{script}; deliver; why x") == "x@a survives: message from a to b -> x@a"
+}
+
+test "a restarted node may crash again, and its earlier life is still named" {
+  script = "{lent}; crash b; silence c; restart b; new y at b; collect; why x; crash b; restart b"
+  expect printed("{script}; wake c") == """
+    x@a survives: kept for crashed b -> x@a
+    freed: 1
+      x@a: no references left
+    lost: 1
+      y@b: out of reach
+    surviving: 0
+
+    """
+}
+
+test "a restarted node keeps its turn in a collection" {
+  script = """
+    nodes a b; crash a; restart a; new x at a; new y at b; send x from a to b; send y from b to a
+    deliver; link x -> y; link y -> x; drop x at a; drop y at a; drop x at b; drop y at b
+    """
+  expect printed(script).contains("y@b: found dead by the trace of x")
+}
+
+test "a restarted node is running, and holds nothing" {
+  (line, message) = each(
+    ("restart b", "b is running"),
+    ("bury b", "b is running"),
+    ("silence c; restart c", "c is running"),
+    ("drop x at b", "the program at b doesn't hold x"),
+    ("link w -> x", "the program at b doesn't hold w"),
+    ("crash b; bury b; restart b; new v at b", "none"),
+  )
+  script = "{lent}; new w at b; drop w at b; send x from b to a; deliver; send x from a to b"
+  expect mistake_in("{script}; crash b; restart b; {line}") == message
+}

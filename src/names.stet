@@ -2,7 +2,7 @@
 import ./ids { NodeId, ObjectId }
 
 pub type Names {
-  pub readonly nodes: Map<Text, NodeId> = Map(),
+  pub readonly nodes: Map<Text, NodeId> = Map(),      // with the latest life of each
   pub readonly objects: Map<Text, ObjectId> = Map(),  // in the order they were made
   node_names: Map<NodeId, Text> = Map(),
   object_names: Map<ObjectId, Text> = Map(),

@@ -1,14 +1,14 @@
 // The simulated network. Messages come up in the order they were sent, and a fault strikes when its
 // message comes up, so a fault can be ordered before the message exists.
-import ./ids { NodeId, ObjectId }
+import ./ids { Machine, NodeId, ObjectId }
 import ./messages { Envelope, Kind }
 
-// The messages of one kind from one node to another.
-pub data Route { kind: Kind, from: NodeId, to: NodeId }
+// The messages of one kind from one machine to another.
+pub data Route { kind: Kind, from: Machine, to: Machine }
 
 pub type Fault =
-  | silence(NodeId)  // everything to or from it is lost, until it wakes
-  | wake(NodeId)
+  | silence(Machine)  // everything to or from it is lost, until it wakes
+  | wake(Machine)
   | delay(Route)  // its messages are held back, until it resumes
   | resume(Route)
   | lose(Route)       // its next message
@@ -18,7 +18,7 @@ pub type Fate = delivered | delayed | lost
 
 pub type Network {
   queue: Deque<Envelope> = Deque(),
-  silent: Set<NodeId> = Set(),
+  silent: Set<Machine> = Set(),
   pub readonly crashed: Set<NodeId> = Set(),  // Every message to one of these is lost.
   buried: Set<NodeId> = Set(),                // So is every message from one of these.
   delayed: Map<Route, List<Envelope>> = Map(),
@@ -33,8 +33,8 @@ pub fn Network.post(edit self, take envelope: Envelope) { @queue.push_back(envel
 
 pub fn Network.apply(edit self, fault: Fault) {
   match fault {
-    :silence(node) => @silent.add(node)
-    :wake(node) => @silent.swap_remove(node)
+    :silence(machine) => @silent.add(machine)
+    :wake(machine) => @silent.swap_remove(machine)
     :delay(route) => if not @delayed.has(route) { @delayed[route] = [] }
     :resume(route) => if @delayed.swap_remove(route) is some(held) {
       for envelope in take held { @post(envelope) }
@@ -100,7 +100,7 @@ pub fn Network.next(edit self) -> (Envelope, Fate)? {
 }
 
 fn route_of(envelope: Envelope) -> Route {
-  Route { kind: envelope.message.kind(), from: envelope.from, to: envelope.to }
+  Route { kind: envelope.message.kind(), from: envelope.from.machine, to: envelope.to.machine }
 }
 
 spec fn Network.has_fault_on(self, route: Route) -> Bool {

@@ -1,12 +1,14 @@
-const route = Route { kind: :receipt, from: NodeId(0), to: NodeId(1) }
+const a = NodeId(0)
+const b = NodeId(1)
+const route = Route { kind: :receipt, from: a.machine, to: b.machine }
 
 // Holds receipts 0 and 1 on `route`, and then receipt 2 going the other way.
 fn network_with(faults: [Fault]) -> Network {
   var network = Network.new()
   for fault in faults { network.apply(fault) }
-  network.post(Envelope { from: route.from, to: route.to, message: :receipt(0) })
-  network.post(Envelope { from: route.from, to: route.to, message: :receipt(1) })
-  network.post(Envelope { from: route.to, to: route.from, message: :receipt(2) })
+  network.post(Envelope { from: a, to: b, message: :receipt(0) })
+  network.post(Envelope { from: a, to: b, message: :receipt(1) })
+  network.post(Envelope { from: b, to: a, message: :receipt(2) })
   network
 }
 
@@ -44,9 +46,9 @@ test "delayed messages come when their route resumes" {
 
 test "a crashed node gets nothing, but what it had sent still comes until it's buried" {
   var network = network_with([])
-  network.crash(route.from)
+  network.crash(a)
   var later = copy network
   expect network.drain() == [0, 1]
-  later.bury(route.from)
+  later.bury(a)
   expect later.drain() == []
 }

@@ -12,6 +12,7 @@ pub type Command =
   | fault(Fault)
   | crash(NodeId)
   | bury(NodeId)
+  | restart(NodeId)
   | deliver(count: Int?)
   | begin_trace(ObjectId)
   | time_out
@@ -38,6 +39,7 @@ table Verb  | form: Str {
   duplicate | "duplicate KIND from NODE to NODE"
   crash     | "crash NODE"
   bury      | "bury NODE"
+  restart   | "restart NODE"
   deliver   | "deliver [COUNT]"
   trace     | "trace OBJECT"
   timeout   | "timeout"
@@ -69,14 +71,15 @@ pub fn parse(line: [u8], names: Names) -> Command? {
       :act(:unlink(object_named(from, names), object_named(to, names)))
     :load if operands is [from, "->", to] =>
       :act(:load(object_named(from, names), object_named(to, names)))
-    :silence if operands is [node] => :fault(:silence(node_named(node, names)))
-    :wake if operands is [node] => :fault(:wake(node_named(node, names)))
+    :silence if operands is [node] => :fault(:silence(node_named(node, names).machine))
+    :wake if operands is [node] => :fault(:wake(node_named(node, names).machine))
     :delay => :fault(:delay(route(verb, operands, names)))
     :resume => :fault(:resume(route(verb, operands, names)))
     :lose => :fault(:lose(route(verb, operands, names)))
     :duplicate => :fault(:duplicate(route(verb, operands, names)))
     :crash if operands is [node] => :crash(node_named(node, names))
     :bury if operands is [node] => :bury(node_named(node, names))
+    :restart if operands is [node] => :restart(node_named(node, names))
     :deliver if operands.is_empty() => :deliver(none)
     :deliver if operands is [word] and word.to_int() is some(count) and count >= 0 =>
       :deliver(count)
@@ -101,7 +104,7 @@ fn route(verb: Verb, operands: [Str], names: Names) -> Route {
   }
 
   (from, to) = two_nodes(sender, receiver, names)
-  Route { kind, from, to }
+  Route { kind, from: from.machine, to: to.machine }
 }
 
 fn two_nodes(from: Str, to: Str, names: Names) -> (NodeId, NodeId) {

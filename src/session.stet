@@ -55,6 +55,7 @@ fn Session.obey(edit self, command: Command) {
     :fault(fault) => @cluster.apply(fault)
     :crash(node) => @cluster.crash(node)
     :bury(node) => @cluster.bury(node)
+    :restart(node) => @names.add_node(copy @names.node(node), @cluster.restart(node))
     :deliver(none) => @cluster.deliver_all()
     :deliver(some(count)) => for _ in 0..count {
       if not @cluster.step() { break }
