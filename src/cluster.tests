@@ -114,15 +114,17 @@ type World {
   model: Model = Model {},
   ledger: Ledger = Ledger {},
   pending: List<Envelope> = [],
-  loss_odds: Int = 40,        // It loses one message in this many, and repeats four.
-  repairs: List<Fault> = [],  // what would end each silence and delay
+  delayed: List<Envelope> = [],  // what the network is holding back
+  loss_odds: Int = 40,           // It loses one message in this many, and repeats four.
+  repairs: List<Fault> = [],     // what would end each silence and delay
 }
 
-fn World.any_node(edit self) -> NodeId { NodeId(@rng.below(@cluster.nodes.size)) }
+fn World.any_node(edit self) -> NodeId { @cluster.nodes[@rng.below(@cluster.nodes.size)].id }
 
 fn World.any_kind(edit self) -> Kind { Kind.all[@rng.below(Kind.all.size)] }
 
 fn World.create(edit self, at: NodeId) {
+  if @model.crashed.has(at) { return }
   object = @cluster.create(at)
   @model.objects.push(object)
   @model.held.add((at, object))
@@ -149,7 +151,7 @@ fn World.run_program(edit self) {
       none
     })
   )
-  to = if @rng.chance(0.5) { object.owner } else { @any_node() }
+  to = if @rng.chance(0.5) { @cluster.nodes[Int(object.owner.machine)].id } else { @any_node() }
   match @rng.below(12) {
     0 => @act(:drop(object, at))
     1 => if field is some(target) { @act(:unlink(object, target)) }
@@ -171,6 +173,7 @@ fn World.run_program(edit self) {
 fn World.gather(edit self) {
   while @cluster.network.next() is some((envelope, fate)) {
     if fate is :delivered { @pending.push(envelope) }
+    if fate is :delayed { @delayed.push(envelope) }
   }
 }
 
@@ -187,7 +190,24 @@ fn World.collect(edit self) {
   @cluster.collect()
   for news in @cluster.take_news() {
     if news is :message(envelope, :delivered) { @note(envelope) }
+    if news is :message(envelope, :delayed) { @delayed.push(envelope) }
   }
+
+  @forget_doomed()
+}
+
+fn World.forget_doomed(edit self) {
+  if @model.crashed.is_empty() { return }  // only to save time
+  @gather()
+  @model.forget_doomed(@pending + @delayed)
+}
+
+fn World.repair(edit self, repair: Fault) {
+  @cluster.apply(repair)
+  @delayed.retain(
+    held => repair
+      != :resume(Route { kind: held.message.kind(), from: held.from.machine, to: held.to.machine })
+  )
 }
 
 fn World.deliver(edit self, envelope: Envelope) {
@@ -231,9 +251,7 @@ fn World.disturb(edit self) {
     }
     4..=5 => @cluster.apply(:lose(route))
     6..=7 => @cluster.apply(:duplicate(route))
-    else => if not @repairs.is_empty() {
-      @cluster.apply(@repairs.swap_remove(@rng.below(@repairs.size)))
-    }
+    else => if not @repairs.is_empty() { @repair(@repairs.swap_remove(@rng.below(@repairs.size))) }
   }
 }
 
@@ -297,7 +315,7 @@ fn World.hold_only(edit self, kept: ObjectId) {
 
 fn World.check_safety(self) {
   if @model.objects.all(object => @cluster.is_allocated(object)) { return }  // only to save time
-  expect @model.reachable().all(object => @cluster.is_allocated(object))
+  expect @model.reachable().all(object => @cluster.is_allocated(object) or @model.lost.has(object))
 }
 
 // Once everything has been answered, a timeout has nothing to repeat.
@@ -308,18 +326,24 @@ fn World.check_quiet(edit self) {
 
 // Each object is listed once, and a chain is made of real links from a real anchor.
 fn World.check_report(self) {
-  survivors = Survivors.of(@cluster)
+  var cluster = copy @cluster
+  for envelope in @pending { cluster.network.post(envelope) }
+  survivors = Survivors.of(cluster)
   reachable = @model.reachable()
+  expect @cluster.lost == @model.lost
   for object in @model.objects {
-    expect survivors.chains.has(object) != @cluster.freed.has(object)
-    chain = survivors.chains.get(object) else continue
+    fates = [@cluster.freed.has(object), @cluster.lost.has(object), survivors.chains.has(object)]
+    expect fates.count(is_so => is_so) == 1
+    expect survivors.broken_chains.has(object)
+      == (@model.lost.has(object) and reachable.has(object))
+    chain = (survivors.chains.get(object) else survivors.broken_chains.get(object)) else continue
     links = survivors.last_links(object, chain.length)
     expect every index in 1..links.size { @model.links.has((links[index - 1], links[index])) }
     expect reachable.has(object) == (chain.anchor is :program(_) | :in_transit(_, _))
     expect match chain.anchor {
       :program(node) => @model.held.has((node, links[0]))
-      :in_transit(from, to) => @model.sent[(from, to)].has(links[0])
-      :kept_for_crashed(_) => false
+      :in_transit(from, to) => @model.sent[(from, to)].has(links[0]) and not @model.crashed.has(to)
+      :kept_for_crashed(node) => @model.crashed.has(node)
       :awaited_receipt(by, from) => @model.sent.has((by, from))
       :awaited_release(by, from) => by == links[0].owner and not @model.held.has((from, links[0]))
       :dead_cycle => survivors.last_links(links[0], survivors.chains[links[0]].length)
@@ -333,10 +357,10 @@ fn World.check_report(self) {
 
 // An object's chain is from the first kind of anchor that reaches it, and is a shortest of those.
 fn World.check_choice_of_chains(self, survivors: Survivors) {
-  var left = Set.of(@cluster.allocated())
+  var left = Set.of(@cluster.allocated()).union(@model.lost.intersection(@model.reachable()))
   for starts in @anchors_by_kind() {
     for object, length in @model.chain_lengths(starts.map(start => start.0), left) {
-      chain = survivors.chains[object]
+      chain = survivors.chain(object)
       expect chain.length == length
       expect starts.has((survivors.last_links(object, length)[0], chain.anchor))
       left.swap_remove(object)
@@ -351,24 +375,39 @@ fn World.check_choice_of_chains(self, survivors: Survivors) {
   }
 }
 
-// Programs, messages, receipts and releases, which is the order in NOTES.md.
+// Programs, messages, crashed nodes, receipts and releases, which is the order in NOTES.md.
 fn World.anchors_by_kind(self) -> List<List<(ObjectId, Anchor)>> {
   var in_transit = List<(ObjectId, Anchor)>()
+  var kept = @ledger.awaited_receipts()
+    + @ledger.listings().map(((node, object)) => (object.owner, node, object))
   for (from, to), objects in @model.sent {
     for object in objects.filter_map(object => object) {
-      in_transit.push((object, :in_transit(from, to)))
+      kept.push((from, to, object))
+      if not @model.crashed.has(to) { in_transit.push((object, :in_transit(from, to))) }
     }
   }
 
   [
     @model.held.map(((node, object)) => (object, Anchor.program(node))),
     in_transit,
+    kept
+      .filter(((by, node, object)) => @keeps_for_crashed(by, node, object))
+      .map(((_, node, object)) => (object, Anchor.kept_for_crashed(node))),
     @ledger.awaited_receipts()
+      .filter(((from, to, _)) => not @model.crashed.has(from) and not @model.crashed.has(to))
       .map(((from, to, object)) => (object, Anchor.awaited_receipt(from, to))),
     @ledger.listings()
-      .filter(((node, object)) => not @has_reference(node, object))
+      .filter(((node, object)) => not @model.crashed.has(node) and not @has_reference(node, object))
       .map(((node, object)) => (object, Anchor.awaited_release(object.owner, node))),
   ]
+}
+
+// Whether what `keeper` had kept for `node` now counts as kept for a crashed node. After a burial,
+// only the keeper can say whether it has let go yet.
+fn World.keeps_for_crashed(self, keeper: NodeId, node: NodeId, object: ObjectId) -> Bool {
+  if @model.crashed.has(keeper) or not @model.crashed.has(node) { return false }
+  not @model.buried.has(node)
+    or @cluster.nodes[Int(keeper.machine)].kept_for_others().has((object, node))
 }
 
 // Whether the node's program holds the object, or one of the node's objects has a field for it.
@@ -393,14 +432,18 @@ fn World.begin_trace(edit self) {
   if @rng.choice(@cluster.allocated()) is some(suspect) { @cluster.begin_trace(suspect) }
 }
 
-// The network mends, and then exactly the garbage has to go.
-fn World.finish(edit self) {
-  for repair in replace(edit @repairs, []) { @cluster.apply(repair) }
+fn World.mend(edit self) {
+  for repair in replace(edit @repairs, []) { @repair(repair) }
   @cluster.time_out()
   @deliver_pending()
   @collect()
   @check_report()
-  expect Set.of(@cluster.allocated()) == @model.reachable()
+}
+
+// The network mends, and then exactly the garbage has to go.
+fn World.finish(edit self) {
+  @mend()
+  expect Set.of(@cluster.allocated()) == @model.reachable().difference(@model.lost)
   @check_quiet()
 
   for (at, object) in @model.held.keys() { @act(:drop(object, at)) }
@@ -455,6 +498,95 @@ test "nodes fall silent, and objects are made and collected while the network is
 test "the same, in a fixed set of disturbed worlds" {
   set_time_limit(120s)
   for seed in 0..2000 { run_disturbed_world(seed) }
+}
+
+// The pending messages come up again, since they may now be lost.
+fn World.requeue(edit self) {
+  for envelope in replace(edit @pending, []) { @cluster.network.post(envelope) }
+  @forget_doomed()
+}
+
+fn World.crash(edit self, node: NodeId) {
+  @model.crash(node, Set.of(@cluster.freed.keys()))
+  @cluster.crash(node)
+  @requeue()
+}
+
+fn World.bury(edit self, node: NodeId, restarts: Bool) {
+  @model.buried.add(node)
+  if restarts { _ = @cluster.restart(node) } else { @cluster.bury(node) }
+  @requeue()
+}
+
+fn World.down_nodes(self) -> List<NodeId> {
+  @cluster.node_ids().filter(node => @model.crashed.has(node))
+}
+
+// Most crashes strike a node that has just passed on another's object, and may be all that keeps
+// it.
+fn World.crash_any(edit self) {
+  relays = @cluster.nodes.filter_map(
+    node => if node.transfers.any((_, object) => object.owner != node.id) { node.id } else { none }
+  )
+  node = @rng.choice(relays) else {
+    if @rng.chance(0.9) { return }
+    @any_node()
+  }
+
+  if not @model.crashed.has(node) { @crash(node) }
+}
+
+// Hands a reference on to any node.
+fn World.relay(edit self) {
+  (at, object) = @rng.choice(@model.held.keys()) else return
+  to = @any_node()
+  if to == at { return }
+  @act(:send(object, at, to))
+  @act(:drop(object, at))
+}
+
+fn run_crashing_world(seed: Int) {
+  var world = World.new(seed)
+  for _ in 0..world.rng.below(3) { _ = world.cluster.add_node() }
+
+  // A burial is hardest while a new holder has yet to be listed.
+  slow = if world.rng.chance(0.7) { Kind.register } else { world.any_kind() }
+  for _ in 0..600 {
+    match world.rng.below(200) {
+      0 => world.collect_amid_faults()
+      1..=3 => world.create(world.any_node())
+      4..=9 => world.disturb()
+      10..=13 => world.crash_any()
+      14..=23 => if world.rng.choice(world.down_nodes()) is some(node) {
+        world.bury(node, restarts: world.rng.chance(0.6))
+      }
+      24..=33 => world.relay()
+      34..=100 => world.run_network(slow)
+      else => world.take_turn(slow)
+    }
+
+    world.forget_doomed()
+    world.check_safety()
+  }
+
+  // On a network that works, only what's kept for a crashed node has to wait for the burials.
+  if world.rng.chance(0.5) {
+    world.mend()
+    expect Survivors.of(world.cluster).chains
+      .all((_, chain) => chain.anchor is :program(_) | :kept_for_crashed(_))
+  }
+
+  for node in world.down_nodes() { world.bury(node, restarts: false) }
+  world.finish()
+}
+
+test "whichever nodes crash, and whenever, all the garbage and nothing else is freed" (seed: Int) {
+  run_crashing_world(seed)
+}
+
+test "the same, in a fixed set of crashing worlds" {
+  set_time_limit(120s)
+  for seed in 0..3000 { run_crashing_world(seed) }
 }
 
 test "a silent node keeps just what the references to and from it can reach" {

@@ -1,22 +1,52 @@
 // What programs can reach, worked out from the spec's words. It knows nothing of holder lists,
 // receipts or traces.
 import ./ids { NodeId, ObjectId }
+import ./messages { Envelope, Message }
 
 pub data Model {
   objects: List<ObjectId> = [],
   held: Set<(NodeId, ObjectId)> = Set(),
   links: Set<(ObjectId, ObjectId)> = Set(),
-  // For each sender and receiver, what was sent, in order. It's none once it has arrived.
+  // For each sender and receiver, what was sent, in order. It's none once it has arrived, or
+  // if its sender has crashed and can't get it there.
   sent: Map<(NodeId, NodeId), List<ObjectId?>> = Map(),
+  crashed: Set<NodeId> = Set(),
+  buried: Set<NodeId> = Set(),
+  lost: Set<ObjectId> = Set(),
 }
 
 pub fn Model.arrive(edit self, from: NodeId, to: NodeId, number: Int) {
   if @sent[(from, to)][number].take() is some(object) { @held.add((to, object)) }
 }
 
+// Only the nodes know which garbage had been freed by then.
+pub fn Model.crash(edit self, node: NodeId, freed: Set<ObjectId>) {
+  @crashed.add(node)
+  @lost.extend(@objects.filter(object => object.owner == node and not freed.has(object)))
+  @held.retain(((at, _)) => at != node)
+  @links.retain(((from, _)) => from.owner != node)
+}
+
+// A crashed node's reference can arrive only if it's among these, and the node isn't buried.
+pub fn Model.forget_doomed(edit self, under_way: [Envelope]) {
+  for (from, to) in @sent.keys() {
+    if not @crashed.has(from) { continue }
+    for number, object in copy @sent[(from, to)] {
+      message = Message.reference(object else continue, number)
+      if @buried.has(from) or not under_way.has(Envelope { from, to, message }) {
+        @sent[(from, to)][number] = none
+      }
+    }
+  }
+}
+
+// What programs, and messages that can still arrive, can reach. Some of it may be lost.
 pub fn Model.reachable(self) -> Set<ObjectId> {
   var reached = Set.of(@held.map(((_, object)) => object))
-  for _, objects in @sent { reached.extend(objects.filter_map(object => object)) }
+  for (_, to), objects in @sent {
+    if not @crashed.has(to) { reached.extend(objects.filter_map(object => object)) }
+  }
+
   loop {
     before = reached.size
     for (from, to) in @links {
