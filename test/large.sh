@@ -23,7 +23,7 @@ BEGIN {
   for (i = 1; i < 2 * half; i++) print "drop o" i " at n" i % 5
 }' > graph
 
-# Runs the graph and then the line $1, and expects $2 objects to be freed and $3 to survive.
+# Runs the graph and then the lines in $1, and expects $2 objects to be freed and $3 to survive.
 expect_counts() {
   { cat graph; echo "$1"; } | timeout 60 "$PROGRAM" > out
   grep -qx "freed: $2" out
@@ -34,3 +34,18 @@ expect_counts "why o49999" 50000 50000
 [ "$(head -n 1 out | tr -cd '>' | wc -c)" -eq 50000 ]
 expect_counts "drop o0 at n0" 100000 0
 expect_counts "silence n1" 0 100000
+
+# A crash loses a fifth of the objects and cuts the chain and the ring, so in the end only o0 stays.
+expect_counts "$(printf 'crash n1\ncollect\nrestart n1')" 79999 1
+grep -qx "lost: 20000" out
+
+# Only b holds these. It passes each on to c, whose registrations are held back.
+awk 'BEGIN {
+  print "nodes a b c\ndelay register from c to a"
+  for (i = 0; i < 100000; i++) print "new o" i " at a\nsend o" i " from a to b\ndrop o" i " at a"
+  print "deliver"
+  for (i = 0; i < 100000; i++) print "send o" i " from b to c"
+}' > graph
+
+expect_counts "$(printf 'crash b\nbury b')" 100000 0
+expect_counts "$(printf 'crash b\ndeliver\nbury b\ncollect\nresume register from c to a')" 0 100000
