@@ -47,8 +47,7 @@ pub type Node {
   survey: Survey? = none,           // only during a round
 
   burials: Burials,
-  // those that a buried node sent, whose registration is unanswered
-  orphans: Set<ObjectId> = Set(),
+  orphans: Set<ObjectId> = Set(),  // from a buried node, with an unanswered registration
   inquirers: Set<NodeId> = Set(),  // those that wait for it to have no orphans
   uncleared: Set<NodeId> = Set(),  // those that have yet to answer its own inquiry
   written_off_count: Int = 0,      // It keeps nothing for the first this many buried nodes.
@@ -59,6 +58,7 @@ pub type Node {
   // What it had heard when it first sent each reference.
   heard_before: ProofOnly<SpecMap<Transfer, SpecSet<Envelope>>> =
     proof_only(SpecMap<Transfer, SpecSet<Envelope>>()),
+  burial_count_at_start: ProofOnly<Int>,
 }
   // All that leaves the node has been through `post`, which has the rules for each kind of message.
   claim every envelope in @output.envelopes { @said.has(envelope) }
@@ -71,8 +71,11 @@ pub type Node {
 
   claim every transfer, _ in @transfers { 0 <= transfer.number < @sent_count(transfer.peer) }
 
-  // Each remote object in the heap has a registration, which is newer than any that was released.
-  claim every object, _ in @heap.entries { object.owner == @id or @registrations.has(object) }
+  // Each remote object in the heap has a registration, which is newer than any that was released,
+  // unless its owner has been buried.
+  claim every object, _ in @heap.entries {
+    object.owner == @id or @registrations.has(object) or @burials.has(object.owner)
+  }
   claim every object, number in @registrations { number <= @last_number and object.owner != @id }
   claim every object, number in @registrations {
     @has_said(object.owner, :register(object, number))
@@ -93,12 +96,36 @@ pub type Node {
     any transfer in owed { @relies_on(object, transfer) }
   }
 
-  // Only a holder's own release takes it off a list.
+  // Only a holder's own release takes it off a list, until it's written off.
   claim every object, entry in @heap.entries {
     every holder, listing in entry.holders.listings {
-      if listing.is_released { @has_heard(holder, :release(object, listing.number)) }
+      if listing.is_released {
+        @has_heard(holder, :release(object, listing.number)) or @has_written_off(holder)
+      }
     }
   }
+
+  // No orphan is overlooked, and none comes from a node that was buried before this one started.
+  claim every object, owed in @owed_receipts {
+    every transfer in owed {
+      if @burials.has(transfer.peer) { @orphans.has(object) }
+    }
+  }
+
+  claim @is_clear_of_first(@burial_count_at_start)
+
+  // Buried nodes are written off only when every unburied node has said that it's clear of them.
+  claim 0 <= @written_off_count <= @burials.count()
+  claim every node: NodeId {
+    if @burials.listed(@written_off_count, node) { @has_heard(node, :cleared(@written_off_count)) }
+  }
+
+  claim @uncleared.is_empty() or every node in @burials.unburied {
+    @uncleared.has(node) or @has_heard(node, :cleared(@burials.count()))
+  }
+
+  // Only the news of a burial makes a node count another as dead. No silence or timeout does.
+  claim every method except [bury, note_burial, update_trace] { identical(@burials, old @burials) }
 
   // However late a message comes, and however often, it's still true.
   claim every envelope: Envelope {
@@ -132,7 +159,9 @@ pub type Node {
     every node in tracing.confirmed { @has_heard(node, :confirm(number)) }
   }
 
-pub fn Node.new(id: NodeId, take burials: Burials = Burials.new()) -> Node { Node { id, burials } }
+pub fn Node.new(id: NodeId, take burials: Burials = Burials.new()) -> Node {
+  Node { id, burial_count_at_start: proof_only(burials.count()), burials }
+}
 
 pub fn Node.take_output(edit self) -> Output { replace(edit @output, Output {}) }
 
@@ -308,6 +337,7 @@ pub fn Node.kept_for_others(self) -> List<(ObjectId, NodeId)> {
 
 fn Node.accept(edit self, object: ObjectId, transfer: Transfer) {
   proved require @has_heard(transfer.peer, :reference(object, transfer.number))
+  proved require not @burials.has(transfer.peer)
 
   // No node sends a negative number, as `stands_by` says.
   claim if transfer.number >= 0 and not (old self).has_received(transfer) { @heap.is_held(object) }
@@ -321,17 +351,20 @@ fn Node.accept(edit self, object: ObjectId, transfer: Transfer) {
 
 fn Node.hold(edit self, object: ObjectId, transfer: Transfer) {
   proved require @has_arrived(object, transfer) and @withholds_receipt(object, transfer)
+  proved require not @burials.has(transfer.peer)
 
-  if not @heap.entries.has(object) and not @burials.has(object.owner) {
-    @register(object, transfer)
-  }
+  if not @heap.entries.has(object) { @register(object, transfer) }
 
+  // These steps keep the proof that no fields change quick.
+  prove identical(@heap, old @heap) and @id == old @id
+  prove object.owner != @id or (old @heap).entries.has(object)
   @heap.hold(object)
+  prove every other, _ in @heap.entries { other == object or (old @heap).entries.has(other) }
 }
 
 // Sends the receipt for a reference, unless that has to wait for a registration's answer.
 fn Node.acknowledge(edit self, object: ObjectId, transfer: Transfer) {
-  proved require @has_arrived(object, transfer)
+  proved require @has_arrived(object, transfer) and not @burials.has(transfer.peer)
 
   if edit @owed_receipts.get(object) is some(owed) {
     owed.add(transfer)
@@ -342,6 +375,7 @@ fn Node.acknowledge(edit self, object: ObjectId, transfer: Transfer) {
 
 fn Node.end_transfer(edit self, transfer: Transfer) {
   proved require @has_heard(transfer.peer, :receipt(transfer.number))
+    or @has_written_off(transfer.peer)
 
   object = @transfers.swap_remove(transfer) else return
   @heap.end_transfer(object)
@@ -349,12 +383,13 @@ fn Node.end_transfer(edit self, transfer: Transfer) {
 
 fn Node.register(edit self, object: ObjectId, transfer: Transfer) {
   proved require @has_arrived(object, transfer) and @withholds_receipt(object, transfer)
-  proved require not @heap.entries.has(object)
+  proved require not @heap.entries.has(object) and not @burials.has(transfer.peer)
 
   if object.owner == @id {
     panic("an object was freed while a reference to it was in transit")
   }
 
+  if @burials.has(object.owner) { return }  // It's lost.
   number = @next_number()
   @post(object.owner, :register(object, number))
   @registrations[object] = number

@@ -8,24 +8,49 @@ part of node
 
 pub fn Node.bury(edit self, dead: NodeId, unburied: [NodeId]) {
   require not @burials.has(dead)
+  claim @burials.adds_just(dead, old @burials)
 
-  for object, owed in @owed_receipts {
-    if owed.any(transfer => transfer.peer == dead) { @orphans.add(object) }
-  }
-
-  @burials.add(dead, unburied)
-  @uncleared = Set()
-
-  // Its objects are lost, so a reference to one needs no registration and no protection.
+  @note_burial(dead, unburied)
   @unanswered_releases.retain(((object, _)) => object.owner != dead)
-  for object in @registrations.keys() {
-    if object.owner != dead { continue }
-    @registrations.swap_remove(object)
-    @send_receipts(object)
+  for object in @registrations.keys().filter(object => object.owner == dead) {
+    invariant @burials.adds_just(dead, old @burials)
+
+    @forget_registration(object)
   }
 
   if @kept_for_others().any(((_, peer)) => @burials.has(peer)) { @begin_inquiry() }
   @settle()
+}
+
+fn Node.note_burial(edit self, dead: NodeId, unburied: [NodeId]) {
+  claim @burials.adds_just(dead, old @burials)
+
+  @orphans.add_all(sent_by(dead, @owed_receipts))
+  @burials.add(dead, unburied)
+  @uncleared = Set()
+}
+
+fn sent_by(sender: NodeId, owed_receipts: Map<ObjectId, Set<Transfer>>) -> Set<ObjectId> {
+  claim every object, owed in owed_receipts {
+    every transfer in owed {
+      if transfer.peer == sender { result.has(object) }
+    }
+  }
+
+  var objects = Set<ObjectId>()
+  for object, owed in owed_receipts {
+    if owed.any(transfer => transfer.peer == sender) { objects.add(object) }
+  }
+
+  objects
+}
+
+// A reference to a lost object needs no registration, and no protection by its sender.
+fn Node.forget_registration(edit self, object: ObjectId) {
+  proved require @burials.has(object.owner)
+
+  @registrations.swap_remove(object)
+  @send_receipts(object)
 }
 
 // A reference that's sent to a buried node is kept no longer than the rest of what it had.
@@ -52,12 +77,16 @@ fn Node.answer_inquiries(edit self) {
 
 // An answer from before the latest burial doesn't count.
 fn Node.note_cleared(edit self, from: NodeId, count: Int) {
+  proved require @has_heard(from, :cleared(count))
+
   if count != @burials.count() or not @uncleared.swap_remove(from) { return }
   if @uncleared.is_empty() { @write_off() }
 }
 
 // Drops all that it has kept for buried nodes, as if they had sent their receipts and releases.
 fn Node.write_off(edit self) {
+  proved require every node in @burials.unburied { @has_heard(node, :cleared(@burials.count())) }
+
   @written_off_count = @burials.count()
   for transfer in @transfers.keys() {
     if @burials.has(transfer.peer) { @end_transfer(transfer) }
@@ -69,6 +98,8 @@ fn Node.write_off(edit self) {
 }
 
 fn Node.unlist(edit self, object: ObjectId, holder: NodeId) {
+  proved require @has_written_off(holder)
+
   number = @heap.entries[object].holders.listings[holder].number
   @heap.hear(object, Notice { node: holder, number, is_release: true })
 }

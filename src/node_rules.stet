@@ -87,25 +87,37 @@ spec fn Node.may_say(self, to: NodeId, message: Message) -> Bool {
 // What stays true of a node for good, once it has sent a message.
 spec fn Node.stands_by(self, to: NodeId, message: Message) -> Bool {
   match message {
-    // The object is protected until a receipt comes, and no other is sent with that number.
+    // The object is protected until a receipt comes or the receiver is written off, and no other is
+    // sent with that number.
     :reference(object, number) => 0 <= number < @sent_count(to)
       and match @transfers.get(Transfer { peer: to, number }) {
         some(protected) => protected == object
-        none => @has_heard(to, :receipt(number))
+        none => @has_heard(to, :receipt(number)) or @has_written_off(to)
       }
       and every other: ObjectId {
         if @has_said(to, :reference(other, number)) { other == object }
       }
     :receipt(number) => @has_received(Transfer { peer: to, number })
     :register(object, number) => to == object.owner and number <= @last_number
-    // The owner remembers the registration, until a release or a verdict lets the object go.
+    // The owner remembers the registration, until a release, a verdict or writing off the holder
+    // lets the object go.
     :registered(object, number) => (@heap.entries.get(object) is some(entry)
         and entry.holders.has_heard_of(to, number))
       or @has_heard_release(to, object, number)
       or @was_told_to_free(object)
+      or @has_written_off(to)
     :release(object, number) => to == object.owner and @has_ended(object, number)
+    :cleared(count) => @is_clear_of_first(count)
     :recheck(number, _) => number <= @last_number
     else => true
+  }
+}
+
+// Whether the node knows of this many burials, and relies on none of those nodes to protect
+// anything.
+spec fn Node.is_clear_of_first(self, count: Int) -> Bool {
+  count <= @burials.count() and every _, owed in @owed_receipts {
+    every transfer in owed { not @burials.has_among_first(count, transfer.peer) }
   }
 }
 
@@ -132,7 +144,7 @@ spec fn Node.lists(self, holder: NodeId, object: ObjectId) -> Bool {
   @heap.entries.get(object) is some(entry) and entry.holders.has(holder)
 }
 
-// A node has no registration for an object that it owns, or has let go of.
+// A node has no registration for an object that it owns, has let go of or knows to be lost.
 spec fn Node.needs_no_protection(self, object: ObjectId) -> Bool {
   if @registrations.get(object) is some(number) {
     @has_heard(object.owner, :registered(object, number))
