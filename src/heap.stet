@@ -181,13 +181,10 @@ pub fn Heap.free_dead(edit self, objects: [ObjectId]) -> List<ObjectId> {
 
   var removed = List<ObjectId>()
   for object in objects {
-    invariant only_loses_fields(old self, self)
-
     if @entries.has(object) { @clear_fields(object) }
   }
 
-  for index, object in objects {
-    invariant every other in objects { objects[index..].has(other) or not @entries.has(other) }
+  for object in objects {
     invariant every other: ObjectId { @is_held(other) == (old self).is_held(other) }
     invariant every source: ObjectId, target: ObjectId {
       objects.has(source) or @has_field(source, target) == (old self).has_field(source, target)

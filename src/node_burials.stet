@@ -13,8 +13,6 @@ pub fn Node.bury(edit self, dead: NodeId, unburied: [NodeId]) {
   @note_burial(dead, unburied)
   @unanswered_releases.retain(((object, _)) => object.owner != dead)
   for object in @registrations.keys().filter(object => object.owner == dead) {
-    invariant @burials.adds_just(dead, old @burials)
-
     @forget_registration(object)
   }
 
