@@ -1,6 +1,6 @@
 # remote-gc
 
-Collects garbage among simulated nodes that hold references to each other's objects, including dead cycles that span several nodes. A script creates objects, passes references around, drops them and disturbs the network. The command lists what was freed, and the chain that keeps each survivor alive.
+Collects garbage among simulated nodes that hold references to each other's objects, including dead cycles that span several nodes. A script creates objects, passes references around, drops them, disturbs the network and crashes nodes. The command lists what was freed or lost, and the chain that keeps each survivor alive.
 
     $ stet build
     $ tmp/main examples/cycle.txt
@@ -11,7 +11,7 @@ Collects garbage among simulated nodes that hold references to each other's obje
     surviving: 1
       z@b: program at a -> z@b
 
-`x@a` is the object x, which node a owns. With no file, the script comes from standard input, and `--messages` prints all the traffic. The exit code is 1 for a mistake in the script, 2 for a bad option or an unreadable file, and 3 for lost output. A closed pipe, as with `| head`, ends it quietly with 141. examples/ also has a late release and a silent node.
+`x@a` is the object x, which node a owns. With no file, the script comes from standard input, and `--messages` prints all the traffic. The exit code is 1 for a mistake in the script, 2 for a bad option or an unreadable file, and 3 for lost output. A closed pipe, as with `| head`, ends it quietly with 141. examples/ also has a late release, a silent node and a crash.
 
 ## Scripts
 Each line is a command, and `#` starts a comment. Every script ends with an implied `collect` and `report`.
@@ -26,48 +26,57 @@ Each line is a command, and `#` starts a comment. Every script ends with an impl
 | `unlink x -> y`, `load x -> y` | That program, which must hold x, removes the field, or reads it and so holds y. |
 | `deliver`, `deliver 3` | Messages come up in order until there are none, or just the next three do. |
 | `trace x` | x's owner begins a trace. The verdict is printed when it comes. |
-| `timeout` | Open traces give up, and unanswered references, registrations and releases are sent again. |
+| `timeout` | Open traces give up, and unanswered references, registrations, releases and inquiries are sent again. |
 | `collect` | Delivers, times out and traces, until nothing more can be freed. |
 | `report`, `why x` | Prints the report so far, or one object's line with its whole chain. |
 | `silence b`, `wake b` | In between, every message to or from b is lost. Its program still runs. |
 | `delay KIND from a to b`, `resume KIND from a to b` | In between, those messages are held back. |
 | `lose KIND from a to b`, `duplicate KIND from a to b` | The next such message is lost, or comes twice. |
+| `crash b` | b's program stops and its memory is wiped, so its objects are *lost*. Nobody is told. Every message to it is lost, but those that it had sent can still arrive. |
+| `bury b` | Tells every running node at once, even a silent one, that b has crashed. From then on, the crashed b's messages are lost too, and what was kept only for it can be freed. |
+| `restart b` | Buries the crashed b if need be, and starts a new b with an empty memory. Only the faults ordered for its name carry over. |
 
-A KIND is one of the twelve messages in bold below.
+A KIND is one of the fourteen messages in bold below.
 
-A survivor's chain starts with `program at a` or `message from a to b` if it can be reached. Garbage that the nodes can't free yet starts with `a awaits a receipt from b`, `a awaits a release from b` or `dead cycle`. A report shows the last eight objects of a chain.
+A node that's down can't `new`, `send`, `drop` or `crash`, and only such a node can be buried or restarted. Programs can still pass around a reference to a lost object, but it keeps nothing alive. The object can't be traced, or be on the left of `link`, `unlink` or `load`.
+
+A survivor's chain starts with `program at a` or `message from a to b` if it can be reached. Garbage that the nodes can't free yet starts with `kept for crashed b`, `a awaits a receipt from b`, `a awaits a release from b` or `dead cycle`. A report shows the last eight objects of a chain. If any objects are lost, it lists them before the survivors, each with its chain from a program or a message, or else as `out of reach`.
 
 ## The rules that a node follows
 - **Passing a reference.** The sender of a **reference** protects the object until it gets a **receipt**. A new holder sends the owner a numbered **register**, and sends the receipt when the owner answers **registered**, or when it has let go again. So the object is always either listed or protected.
 - **Letting go.** A holder's **release** names the registration that it ends, so a late one can't cancel a newer one. The owner answers **released**. An object with no references left is freed at once.
 - **Tracing.** An owner suspects any object that its own program can't reach locally. It sends a **probe** to each holder, and the **answer** says whether the object is in use there, or else what leads to it. If nothing turns out to be in use, a **recheck** asks each node whether those references are as they were, and it replies **confirm** or **changed**. Only when all have confirmed does **free** go to the owners.
+- **Burying.** A dead node may have passed a reference to a holder that isn't listed yet. So a node that keeps anything for a buried one first sends **inquire** to every unburied node. Each answers **cleared** once no reference that it got from a buried node is waiting for its registration. When all have answered, the node *writes off* the buried ones: it unlists them, and stops protecting what it sent them. Both messages have the number of burials so far, and another burial starts the inquiry again. So this waits for a node that's silent, or down and unburied, though other garbage doesn't. A reference to a buried node's object isn't registered or released.
 
-In a collection, a node first surveys all its suspects with one set of probes, and traces only those that look dead. If faults make those traces repeat each other's work, it traces the rest together. A ring of a million objects on five nodes takes about 9 s and 1.7 GB.
+In a collection, a node first surveys all its suspects with one set of probes, and traces only those that look dead. If faults make those traces repeat each other's work, it traces the rest together. A ring of a million objects on five nodes takes about 9 s and 1.7 GB. A script that buries the holder of 100,000 objects takes about half a second.
 
 The time can still grow with the square of a script's size in these cases:
 - **Many nodes.** Each makes its own survey. A live object that has links to and from 2,000 nodes takes about 10 s.
 - **Many rounds.** Each surveys everything again. A collection may need one for each `lose`, or while messages are delayed, one for each cycle in a chain of dead cycles.
+- **Many burials.** At each, every node looks through its whole memory.
 - **Many `why` lines.** Each works out every survivor's chain.
 
-src/node.stet has these rules, and src/cluster.stet joins nodes to the network.
+src/node.stet and its parts have these rules, and src/cluster.stet joins nodes to the network.
 
 ## What's proved, and what's tested
-**Proved of all the nodes together** (src/node_safety.stet), whatever is lost, repeated or delayed:
-- Unless a trace's verdict names it, an object stays in its owner's memory while a program on any node holds it, an object on any node has a field for it, or a reference to it has been sent and hasn't arrived.
-- Once a holder's registration has been answered, the owner lists it for as long as it has the reference, or until a verdict names the object. No release cancels that.
+**Proved of all the nodes together** (src/node_safety.stet), whatever is lost, repeated or delayed, and whichever nodes crash:
+- Unless a trace's verdict names it or its owner crashes, an object stays in its owner's memory while a program on any unburied node holds it, an object on such a node has a field for it, or a reference to it has been sent between two of them and hasn't arrived. That includes a reference that came by way of nodes that have since been buried.
+- Once a holder's registration has been answered, the owner lists it for as long as it has the reference, or until a verdict names the object, the owner crashes or the holder is buried. No release cancels that.
 
-These assume that a node is only given messages that were sent to it earlier. That the simulated network keeps to that is only tested.
+These assume that a node is only given messages that were sent to it earlier, that all nodes hear of burials in the same order, and that each burial lists all the unburied nodes. That the simulation keeps to that, and buries only crashed nodes, is only tested.
 
 **Proved of what a node sends** (src/node_rules.stet):
-- The sender of a reference protects the object until that reference's receipt comes.
-- A receipt waits until the owner has answered the receiver's current registration, unless the receiver is the owner or has let go.
+- The sender of a reference protects the object until that reference's receipt comes, or it writes off the receiver.
+- A receipt waits until the owner has answered the receiver's current registration, unless the receiver is the owner, has let go or knows that the owner is buried.
 - A holder's registration numbers for an object rise. A release names a registration that the holder made and has ended, and never its current one or a later one.
 - Each finding in an answer is true when it's sent, and a trace counts only the sightings and confirmations that came with its number.
 - A recheck has every place that the trace saw at that node, with the version that it saw. A node confirms only if all the versions in such a recheck are still current.
 - `free` names only objects that a dead trace saw.
+- A node that has sent `cleared` owes none of those buried nodes a receipt, then or later.
 
 **Proved of one node's state:**
 - A program holds what it has made or loaded, and goes on holding a reference until it drops that one. An object that hasn't been freed keeps each field that it was given until the program unlinks it.
+- A node counts another as dead only on the news of its burial, and never from silence. It writes one off only when, for that burial or a later one, all the nodes that were left unburied have answered `cleared`.
 - A timeout ends every open trace, and a `changed` ends the one that it names. Ending a trace that way sends nothing, and it never opens again.
 - Once a registration has arrived, its holder stays listed, whatever older releases arrive before or after it.
 - Without a trace's verdict, clearing out unused objects never removes one that the node's program holds, that it's protecting in transit, that has a listed holder, or that a remaining object of the node has a field for.
@@ -75,16 +84,17 @@ These assume that a node is only given messages that were sent to it earlier. Th
 - A node's record of an object gets a new version whenever it changes, and a recheck passes only if the versions are the same.
 - If a dead trace's answers were all true at one moment, then at that moment no chain of fields and listed holders led to its objects from one that was held or being sent.
 
-**Proved of the simulated network:** when a message comes up, it's delivered unless a fault is in force for it, and it uses up one `lose` and one `duplicate` if any are waiting for it.
+**Proved of the simulated network:** when a message comes up, it's delivered unless a fault is in force for it, its receiver has crashed or its sender is buried. It uses up one `lose` and one `duplicate` if any are waiting for it.
 
 **Only tested:**
 - That a verdict names nothing reachable. The pieces above aren't joined into one proof that the answers were all true at one moment, and that the objects stay dead afterward. So "a reachable object is never freed" isn't proved of what traces free.
 - That a node stops a trace as soon as an answer is bad, and what a silent node keeps alive.
-- That all garbage is freed once the network mends, and that the nodes then stop repeating messages. The proofs say when a message may be sent, and not that it is.
-- The report: each object is listed once, each link is real, and a chain is a shortest one from the first kind of anchor that reaches it.
+- That all garbage is freed once the network mends and every crashed node is buried, that only what's kept for a crashed node waits for a burial, and that the nodes then stop repeating messages. The proofs say when a message may be sent, and not that it is.
+- What a crash loses, and that nothing carries over to a restarted node but its faults.
+- The report: each object is listed once, each link is real, a chain starts at a message only if that can still arrive, and a chain is a shortest one from the first kind of anchor that reaches it.
 - That delayed rechecks, confirmations and verdicts leave a round's work in proportion to the heaps.
 - The script language and the report's wording, by examples.
 
-Most of these are tested by random programs that run beside a plain model (src/cluster.tests), on a network that loses, repeats and reorders messages, with traces overlapping. Nothing reachable may be freed at any step. In some worlds nodes fall silent, and objects are made and collected amid the faults. Others have a hundred objects or more, so that references move during long traces whose answers come in parts.
+Most of these are tested by random programs that run beside a plain model (src/cluster.tests), on a network that loses, repeats and reorders messages, with traces overlapping. Nothing reachable may be freed at any step. In some worlds nodes fall silent, and objects are made and collected amid the faults. In some they also crash, are buried and restart. Others have a hundred objects or more, so that references move during long traces whose answers come in parts.
 
 **Checked at run time:** the program panics if a verdict names an object that its owner is using, or if a report finds that a freed object can be reached.

@@ -1,7 +1,6 @@
 // The names by which nodes refer to each other and to objects.
 
-// What a node's name in a script stands for. It outlasts a restart, as do the faults ordered for
-// it.
+// What a node's name in a script stands for. It outlasts a restart, and so do its faults.
 pub type Machine = distinct u32
 
 // One life of a machine. A restart begins the next, which is a different node to all the others.
