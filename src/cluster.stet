@@ -53,7 +53,7 @@ pub fn Cluster.has_had_crash(self) -> Bool { not @network.crashed.is_empty() }
 
 pub fn Cluster.is_allocated(self, object: ObjectId) -> Bool {
   // A later life of its owner may have an entry for a lost object.
-  owner = @nodes[Int(object.owner.machine)]
+  owner = @nodes[Int(object.owner.machine())]
   owner.id == object.owner and owner.heap.entries.has(object)
 }
 
@@ -65,12 +65,15 @@ fn own_objects(node: Node) -> List<ObjectId> {
 
 // The owner's entry for an object that's allocated.
 pub fn Cluster.entry(self, object: ObjectId) -> read Entry {
-  @nodes[Int(object.owner.machine)].heap.entries[object]
+  @nodes[Int(object.owner.machine())].heap.entries[object]
 }
 
 // Whether this sender's reference has reached its receiver, which hasn't crashed.
 pub fn Cluster.has_arrived(self, from: NodeId, transfer: Transfer) -> Bool {
-  @nodes[Int(transfer.peer.machine)].has_received(Transfer { peer: from, number: transfer.number })
+  @nodes[Int(transfer.peer.machine())].has_received(Transfer {
+    peer: from,
+    number: transfer.number,
+  })
 }
 
 pub fn Cluster.transits(self) -> List<Transit> {
@@ -100,7 +103,7 @@ pub fn Cluster.is_in_transit(self, object: ObjectId, to: NodeId) -> Bool {
 
 pub fn Cluster.create(edit self, at: NodeId) -> ObjectId {
   @check_running(at)
-  @nodes[Int(at.machine)].create()
+  @nodes[Int(at.machine())].create()
 }
 
 pub fn Cluster.act(edit self, action: Action) {
@@ -142,8 +145,8 @@ pub fn Cluster.apply(edit self, fault: Fault) { @network.apply(fault) }
 // Nobody is told. The node is left with an empty memory, so its timer has nothing to do.
 pub fn Cluster.crash(edit self, id: NodeId) {
   @check_running(id)
-  @lost.extend(own_objects(@nodes[Int(id.machine)]))
-  @nodes[Int(id.machine)] = Node.new(id)
+  @lost.extend(own_objects(@nodes[Int(id.machine())]))
+  @nodes[Int(id.machine())] = Node.new(id)
   @network.crash(id)
 }
 
@@ -163,7 +166,7 @@ pub fn Cluster.bury(edit self, dead: NodeId) {
 pub fn Cluster.restart(edit self, dead: NodeId) -> NodeId {
   @bury(dead)
   id = dead.next_life()
-  @nodes[Int(id.machine)] = Node.new(id, @burials)
+  @nodes[Int(id.machine())] = Node.new(id, @burials)
   id
 }
 
@@ -222,7 +225,7 @@ fn Cluster.progress(self) -> Int { @freed.size + @network.single_losses }
 
 // Has one node do something, and passes on what comes of it.
 fn Cluster.run<E>(edit self, id: NodeId, work: fn(edit Node) fails E) {
-  edit node = @nodes[Int(id.machine)]
+  edit node = @nodes[Int(id.machine())]
   work(edit node)
   var output = node.take_output()
   for envelope in take output.envelopes { @network.post(envelope) }

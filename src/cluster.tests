@@ -29,8 +29,8 @@ test "a reference in transit between two holders keeps its object" {
   cluster.deliver_all()
 
   slow = each(
-    Route { kind: :reference, from: b.machine, to: c.machine },
-    Route { kind: :register, from: c.machine, to: a.machine },
+    Route { kind: :reference, from: b.machine(), to: c.machine() },
+    Route { kind: :register, from: c.machine(), to: a.machine() },
   )
   cluster.apply(:delay(slow))
   cluster.hand_over(x, b, c)
@@ -50,7 +50,7 @@ test "a late release doesn't cancel a newer reference from the same holder" {
   cluster.act(:send(x, a, b))
   cluster.deliver_all()
 
-  releases = Route { kind: :release, from: b.machine, to: a.machine }
+  releases = Route { kind: :release, from: b.machine(), to: a.machine() }
   cluster.apply(:delay(releases))
   cluster.act(:drop(x, b))
   cluster.hand_over(x, a, b)
@@ -62,7 +62,7 @@ test "a late release doesn't cancel a newer reference from the same holder" {
 
 test "losing or repeating any one kind of message changes nothing in the end" {
   var cluster = three_nodes()
-  route = Route { kind: each(Kind.all), from: each(a, b, c).machine, to: each(a, b, c).machine }
+  route = Route { kind: each(Kind.all), from: each(a, b, c).machine(), to: each(a, b, c).machine() }
   fault = each(Fault.lose(route), Fault.duplicate(route))
   for _ in 0..3 { cluster.apply(fault) }
 
@@ -151,7 +151,7 @@ fn World.run_program(edit self) {
       none
     })
   )
-  to = if @rng.chance(0.5) { @cluster.nodes[Int(object.owner.machine)].id } else { @any_node() }
+  to = if @rng.chance(0.5) { @cluster.nodes[Int(object.owner.machine())].id } else { @any_node() }
   match @rng.below(12) {
     0 => @act(:drop(object, at))
     1 => if field is some(target) { @act(:unlink(object, target)) }
@@ -205,8 +205,11 @@ fn World.forget_doomed(edit self) {
 fn World.repair(edit self, repair: Fault) {
   @cluster.apply(repair)
   @delayed.retain(
-    held => repair
-      != :resume(Route { kind: held.message.kind(), from: held.from.machine, to: held.to.machine })
+    held => repair != :resume(Route {
+      kind: held.message.kind(),
+      from: held.from.machine(),
+      to: held.to.machine(),
+    })
   )
 }
 
@@ -239,7 +242,7 @@ fn World.run_network(edit self, slow: Kind) {
 
 // Gives the network one of the faults that a script can, or repairs one.
 fn World.disturb(edit self) {
-  route = Route { kind: @any_kind(), from: @any_node().machine, to: @any_node().machine }
+  route = Route { kind: @any_kind(), from: @any_node().machine(), to: @any_node().machine() }
   match @rng.below(12) {
     0 => {
       @cluster.apply(:silence(route.from))
@@ -407,7 +410,7 @@ fn World.anchors_by_kind(self) -> List<List<(ObjectId, Anchor)>> {
 fn World.keeps_for_crashed(self, keeper: NodeId, node: NodeId, object: ObjectId) -> Bool {
   if @model.crashed.has(keeper) or not @model.crashed.has(node) { return false }
   not @model.buried.has(node)
-    or @cluster.nodes[Int(keeper.machine)].kept_for_others().has((object, node))
+    or @cluster.nodes[Int(keeper.machine())].kept_for_others().has((object, node))
 }
 
 // Whether the node's program holds the object, or one of the node's objects has a field for it.
@@ -600,13 +603,13 @@ test "a silent node keeps just what the references to and from it can reach" {
     )
     kept = world.model.chain_lengths(crossings.map(link => link.1), Set.of(world.model.objects))
 
-    world.cluster.apply(:silence(silent.machine))
+    world.cluster.apply(:silence(silent.machine()))
     for (at, object) in world.model.held.keys() { world.act(:drop(object, at)) }
     world.collect()
     world.check_report()
     expect Set.of(world.cluster.allocated()) == Set.of(kept.keys())
 
-    world.cluster.apply(:wake(silent.machine))
+    world.cluster.apply(:wake(silent.machine()))
     world.finish()
   }
 }
@@ -624,7 +627,7 @@ fn World.walk(edit self, from: ObjectId, to: ObjectId) {
 // Whether this is a probe whose answer would have a finding for the object, from its owner.
 fn World.would_find(self, envelope: Envelope, object: ObjectId) -> Bool {
   :probe(_, asked) = envelope.message else return false
-  findings = probes.answer(@cluster.nodes[Int(envelope.to.machine)].heap, envelope.to, asked)
+  findings = probes.answer(@cluster.nodes[Int(envelope.to.machine())].heap, envelope.to, asked)
   envelope.to == object.owner and findings.any(finding => finding.0 == object)
 }
 
@@ -785,9 +788,9 @@ test "a dead ring isn't traced again for each object that hangs from it" {
   cluster.apply(
     :delay(
       each(
-        Route { kind: :free, from: a.machine, to: c.machine },
-        Route { kind: :recheck, from: a.machine, to: b.machine },
-        Route { kind: :confirm, from: b.machine, to: a.machine },
+        Route { kind: :free, from: a.machine(), to: c.machine() },
+        Route { kind: :recheck, from: a.machine(), to: b.machine() },
+        Route { kind: :confirm, from: b.machine(), to: a.machine() },
       )
     )
   )
@@ -805,7 +808,7 @@ fn run_round_with_delays(seed: Int) {
   for _ in 0..rng.between(1, 8) {
     ends = rng.sample([a, b, c], 2)
     kind = [Kind.recheck, Kind.confirm, Kind.free][rng.below(3)]
-    cluster.apply(:delay(Route { kind, from: ends[0].machine, to: ends[1].machine }))
+    cluster.apply(:delay(Route { kind, from: ends[0].machine(), to: ends[1].machine() }))
   }
 
   for id in [a, b, c] { cluster.check_cost_of_round(id) }

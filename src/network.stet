@@ -100,7 +100,7 @@ pub fn Network.next(edit self) -> (Envelope, Fate)? {
 }
 
 fn route_of(envelope: Envelope) -> Route {
-  Route { kind: envelope.message.kind(), from: envelope.from.machine, to: envelope.to.machine }
+  Route { kind: envelope.message.kind(), from: envelope.from.machine(), to: envelope.to.machine() }
 }
 
 spec fn Network.has_fault_on(self, route: Route) -> Bool {

@@ -1,6 +1,6 @@
 const a = NodeId(0)
 const b = NodeId(1)
-const route = Route { kind: :receipt, from: a.machine, to: b.machine }
+const route = Route { kind: :receipt, from: a.machine(), to: b.machine() }
 
 // Holds receipts 0 and 1 on `route`, and then receipt 2 going the other way.
 fn network_with(faults: [Fault]) -> Network {

@@ -71,8 +71,8 @@ pub fn parse(line: [u8], names: Names) -> Command? {
       :act(:unlink(object_named(from, names), object_named(to, names)))
     :load if operands is [from, "->", to] =>
       :act(:load(object_named(from, names), object_named(to, names)))
-    :silence if operands is [node] => :fault(:silence(node_named(node, names).machine))
-    :wake if operands is [node] => :fault(:wake(node_named(node, names).machine))
+    :silence if operands is [node] => :fault(:silence(node_named(node, names).machine()))
+    :wake if operands is [node] => :fault(:wake(node_named(node, names).machine()))
     :delay => :fault(:delay(route(verb, operands, names)))
     :resume => :fault(:resume(route(verb, operands, names)))
     :lose => :fault(:lose(route(verb, operands, names)))
@@ -104,7 +104,7 @@ fn route(verb: Verb, operands: [Str], names: Names) -> Route {
   }
 
   (from, to) = two_nodes(sender, receiver, names)
-  Route { kind, from: from.machine, to: to.machine }
+  Route { kind, from: from.machine(), to: to.machine() }
 }
 
 fn two_nodes(from: Str, to: Str, names: Names) -> (NodeId, NodeId) {

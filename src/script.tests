@@ -22,7 +22,7 @@ test "commands are read with their names looked up" {
   expect parsed("send\tx  from b to a  # back") == :act(:send(x, b, a))
   expect parsed("link x -> x") == :act(:link(x, x))
   expect parsed("lose receipt from b to a")
-    == :fault(:lose(Route { kind: :receipt, from: b.machine, to: a.machine }))
+    == :fault(:lose(Route { kind: :receipt, from: b.machine(), to: a.machine() }))
   expect parsed("deliver 2") == :deliver(2)
 }
 

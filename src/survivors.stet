@@ -153,7 +153,7 @@ fn listed_in_vain(cluster: Cluster) -> List<(ObjectId, Anchor)> {
   for object in cluster.allocated() {
     for holder in cluster.entry(object).holders.nodes() {
       if cluster.has_crashed(holder) { continue }
-      if cluster.nodes[Int(holder.machine)].heap.entries.has(object) { continue }
+      if cluster.nodes[Int(holder.machine())].heap.entries.has(object) { continue }
       starts.push((object, :awaited_release(object.owner, holder)))
     }
   }
