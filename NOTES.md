@@ -1,7 +1,7 @@
 # Notes
 
 ## Open questions about the spec
-- **What does a node know of the others, beyond a burial itself?** The ticket gives it only that news, but no owner could free anything safely without knowing whom to ask. We take it that the news lists the nodes that aren't buried, without saying which of them are down. A node that starts later is given the news so far, or it would wait forever for a buried node.
+- **What should `lookup y` do once y's owner has confirmed another node's trace of it?** The ticket lets any uncollected cycle be looked up, with no message. But that trace frees the rest of the cycle without asking again, or has already, so y would be left with a field for a freed object. Rule 1 outranks the ticket, so the script stops with a mistake, but only if a verdict has named y or still can. The simulation decides that, by looking at the trace and the network. A real owner couldn't, since it isn't told when a trace gives up. It would have to refuse all that it has confirmed, or ask first. Is a message acceptable there?
 
 ## Rules that must always hold
 1. An object that a running program can reach is never freed, whichever nodes crash, and whenever.
@@ -12,6 +12,7 @@
 6. The report lists each object once, as freed, lost or surviving, and each link of a chain is a real reference.
 7. Silence alone never counts as death.
 8. Nothing that was sent to or by a crashed node counts for the one that restarts under its name.
+9. A lookup changes nothing that another program holds.
 
 ## Other rules
 - A program holds an object or it doesn't. If it's given the same reference twice, one `drop` lets go. Likewise, an object has at most one field for another.
@@ -19,6 +20,8 @@
 - A line ends with LF or CR LF. A CR alone counts as a space.
 - A node can't send to itself, and a freed object can't be traced.
 - A script stops at its first mistake, with no final report. What it had printed is kept.
+- A lookup of an object that the program doesn't hold counts as a changed reference for a trace that has seen it. The verdict comes with the trace's later answers, and not at the lookup.
+- A trace can still reach a verdict while each confirmation that it lacks, or a recheck that would get one, is queued or delayed, even if a fault is waiting for it. An object that a verdict has named can never be looked up, even if its `free` was lost.
 - A fault strikes when its message comes up for delivery, and not when it's sent. A lost or delayed message counts toward `deliver 3`. A resumed message, or a duplicate's copy, goes to the back of the queue.
 - Each `lose` or `duplicate` is spent on one message, even if that's a duplicate's copy, or a silence, a crash or a burial would have lost it anyway. It goes by the nodes' names, so a message to or from a node's earlier life can spend it.
 - A trace counts a lost or delayed answer as a silent node, and a listed holder that has already let go as a changed reference. Silence after its last answer doesn't stop the freeing.
@@ -26,6 +29,7 @@
 - The verdicts of a collection's own traces are printed only with `--messages`. A survivor that a dead cycle keeps shows its last one.
 - The report lists freed objects in the order they went, and lost ones and survivors in the order they were made. Of several chains, it gives a shortest one from a program, or failing that from a message, a crashed node, a receipt, a release or a cycle, in that order. A chain from a dead cycle starts at an object on that cycle, and is a shortest one from that object.
 - A reference from a crashed node can still arrive while that node is unburied and a copy is queued or delayed, even if a fault is waiting for it.
+- The news of a burial lists the nodes that aren't buried, without saying which of them are down. A node that starts later is given the news so far.
 - What was kept for a buried node may wait while any fault is in force or another crashed node is unburied. So may a reference that's sent to it after its burial. Other garbage doesn't wait.
 - An object that was freed before its owner crashed stays freed, and isn't lost.
 - Scripts may have many objects, but thousands of nodes or faults needn't be fast.
