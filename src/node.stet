@@ -43,8 +43,9 @@ pub type Node {
   owed_receipts: Map<ObjectId, Set<Transfer>> = Map(),  // one for each unanswered registration
   unanswered_releases: Set<(ObjectId, Int)> = Set(),
 
-  traces: Map<Int, Trace> = Map(),  // those that it began, and that are still open
-  survey: Survey? = none,           // only during a round
+  traces: Map<Int, Trace> = Map(),      // those that it began, and that are still open
+  survey: Survey? = none,               // only during a round
+  lookups: Map<ObjectId, Int> = Map(),  // the version that each lookup left, for the open traces
 
   burials: Burials,
   orphans: Set<ObjectId> = Set(),  // from a buried node, with an unanswered registration
@@ -220,6 +221,17 @@ pub fn Node.load(edit self, from: ObjectId, to: ObjectId) {
 
   @check_field(from, to)
   @heap.hold(to)
+}
+
+// Holds one of the node's own objects again, even if it was garbage. The node's own traces allow
+// for that, but it can't take back a confirmation that it has sent for another node's.
+pub fn Node.look_up(edit self, object: ObjectId) {
+  require object.owner == @id and @heap.entries.has(object)
+
+  if @heap.is_held(object) { return }
+  @heap.hold(object)
+  if @traces.is_empty() { @lookups.clear() }
+  @lookups[object] = @heap.entries[object].version
 }
 
 // The program keeps its own reference.

@@ -93,3 +93,64 @@ test "a program can use only what it holds" {
   node.load(x, y)
   expect node.send(y, NodeId(1)) succeeds
 }
+
+test "a lookup holds a dead cycle again, and sends nothing" {
+  var node = Node.new(NodeId(0))
+  x = node.create()
+  node.link(x, x)
+  node.let_go(x)
+  node.look_up(x)
+  expect node.heap.is_held(x) and node.heap.has_field(x, x)
+  expect node.take_output() == Output {}
+}
+
+// The tracer's x and the other's y are a dead cycle. Returns x.
+fn make_dead_cycle(edit tracer: Node, edit other: Node) -> ObjectId {
+  x = tracer.create()
+  y = other.create()
+  tracer.send(x, other.id)
+  other.send(y, tracer.id)
+  for _ in 0..3 {
+    _ = carry(edit tracer, edit other)
+    _ = carry(edit other, edit tracer)
+  }
+
+  tracer.link(x, y)
+  other.link(y, x)
+  for object in [x, y] {
+    tracer.let_go(object)
+    other.let_go(object)
+  }
+
+  x
+}
+
+test "a lookup stops the node's own trace, even if the program lets go again" {
+  var tracer = Node.new(NodeId(0)), other = Node.new(NodeId(1))
+  x = make_dead_cycle(edit tracer, edit other)
+  tracer.begin_trace(x)
+  _ = carry(edit tracer, edit other)
+  _ = carry(edit other, edit tracer)
+  expect carry(edit tracer, edit other) is [:recheck(_, _)]
+
+  tracer.look_up(x)
+  if each(false, true) { tracer.let_go(x) }
+  expect tracer.output == Output {}
+  expect carry(edit other, edit tracer) is [:confirm(_)]
+  obstacle = Obstacle { reason: :changed, place: Place { node: tracer.id, object: x } }
+  expect tracer.output == Output { events: [:concluded(x, :spared(obstacle))] }
+}
+
+test "a lookup from before a trace saw the object doesn't stop it" {
+  var tracer = Node.new(NodeId(0)), other = Node.new(NodeId(1))
+  x = make_dead_cycle(edit tracer, edit other)
+  tracer.look_up(x)
+  tracer.let_go(x)
+  tracer.begin_trace(x)
+  for _ in 0..2 {
+    _ = carry(edit tracer, edit other)
+    _ = carry(edit other, edit tracer)
+  }
+
+  expect tracer.output.events.has(:freed(x, :traced(x)))
+}

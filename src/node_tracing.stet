@@ -118,9 +118,27 @@ fn Node.advance(edit self, number: Int) {
   if @traces[number].stage is :probing { @ask(number) }
   match copy @traces[number].stage {
     :probing | :rechecking => {}
-    :dead => @free_dead(number)
+    :dead => match @find_lookup(@traces[number]) {
+      some(place) => @spare(@end_trace(number), Obstacle { reason: :changed, place })
+      none => @free_dead(number)
+    }
     :stopped(obstacle) => @spare(@end_trace(number), obstacle)
   }
+}
+
+// Returns a place that the node's program has looked up since the trace saw it. The node confirms
+// its own trace at once, so a lookup can come after that and before the verdict.
+pub fn Node.find_lookup(self, tracing: Trace) -> Place? {
+  if @lookups.is_empty() { return none }  // only to save time
+  for place, sighting in tracing.sighted {
+    if place.node == @id
+        and @lookups.get(place.object) is some(version)
+        and version > sighting.version {
+      return place
+    }
+  }
+
+  none
 }
 
 fn Node.ask(edit self, number: Int) {
