@@ -5,6 +5,7 @@ import ./ids { NodeId, ObjectId }
 import ./messages { Envelope }
 import ./network { Fate, Fault, Network }
 import ./node { Cause, Node, Refusal, Transfer, Verdict }
+import ./verdicts { Verdicts }
 
 // Something that a node's program does.
 pub type Action =
@@ -29,6 +30,7 @@ pub type Cluster {
   pub readonly freed: Map<ObjectId, Cause> = Map(),  // in the order they went
   pub readonly lost: Set<ObjectId> = Set(),
   pub readonly last_verdicts: Map<ObjectId, Verdict> = Map(),
+  verdicts: Verdicts = Verdicts.new(),
   news: List<News> = [],
   records_traffic: Bool,  // and with it the verdicts of rounds, which are otherwise no news
   is_in_round: Bool = false,
@@ -114,6 +116,13 @@ pub fn Cluster.act(edit self, action: Action) {
     :unlink(from, to) => @run_owner(from, node => node.unlink(from, to))
     :load(from, to) => @run_owner(from, node => node.load(from, to))
   }
+}
+
+// The object mustn't have been freed.
+pub fn Cluster.look_up(edit self, object: ObjectId) {
+  @check_not_lost(object)
+  @verdicts.allow_lookup(object, @nodes, @network)
+  @run(object.owner, node => node.look_up(object))
 }
 
 fn Cluster.run_program(edit self, id: NodeId, work: fn(edit Node) fails Refusal) {
@@ -228,7 +237,11 @@ fn Cluster.run<E>(edit self, id: NodeId, work: fn(edit Node) fails E) {
   edit node = @nodes[Int(id.machine())]
   work(edit node)
   var output = node.take_output()
-  for envelope in take output.envelopes { @network.post(envelope) }
+  for envelope in take output.envelopes {
+    @verdicts.note(envelope)
+    @network.post(envelope)
+  }
+
   for event in output.events {
     match event {
       :freed(object, cause) => @freed[object] = cause

@@ -1,7 +1,7 @@
 // The simulated network. Messages come up in the order they were sent, and a fault strikes when its
 // message comes up, so a fault can be ordered before the message exists.
 import ./ids { Machine, NodeId, ObjectId }
-import ./messages { Envelope, Kind }
+import ./messages { Envelope, Kind, Message }
 
 // The messages of one kind from one machine to another.
 pub data Route { kind: Kind, from: Machine, to: Machine }
@@ -61,6 +61,21 @@ pub fn Network.references_from(self, sender: NodeId) -> List<(ObjectId, NodeId, 
 fn reference_in(envelope: Envelope, sender: NodeId) -> (ObjectId, NodeId, Int)? {
   :reference(object, number) = envelope.message else return none
   if envelope.from == sender { (object, envelope.to, number) } else { none }
+}
+
+// Whether such a message is queued or held back, and no crash or burial has doomed it.
+pub fn Network.can_bring(
+  self,
+  kind: Kind,
+  from: NodeId,
+  to: NodeId,
+  is_wanted: fn(Message) -> Bool,
+) -> Bool {
+  if @crashed.has(to) or @buried.has(from) { return false }
+  route = Route { kind, from: from.machine(), to: to.machine() }
+  @queue.any(next => next.from == from and next.to == to and is_wanted(next.message))
+    or (@delayed.get(route) is some(held)
+      and held.any(next => next.from == from and next.to == to and is_wanted(next.message)))
 }
 
 // Takes the next message off the queue, and says what becomes of it.

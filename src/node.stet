@@ -43,8 +43,8 @@ pub type Node {
   owed_receipts: Map<ObjectId, Set<Transfer>> = Map(),  // one for each unanswered registration
   unanswered_releases: Set<(ObjectId, Int)> = Set(),
 
-  traces: Map<Int, Trace> = Map(),      // those that it began, and that are still open
-  survey: Survey? = none,               // only during a round
+  pub readonly traces: Map<Int, Trace> = Map(),  // those that it began, and that are still open
+  survey: Survey? = none,  // only during a round
   lookups: Map<ObjectId, Int> = Map(),  // the version that each lookup left, for the open traces
 
   burials: Burials,

@@ -9,6 +9,7 @@ pub type Command =
   | add_nodes(names: List<Text>)
   | create(name: Text, at: NodeId)
   | act(Action)
+  | look_up(ObjectId)
   | fault(Fault)
   | crash(NodeId)
   | bury(NodeId)
@@ -31,6 +32,7 @@ table Verb  | form: Str {
   link      | "link OBJECT -> OBJECT"
   unlink    | "unlink OBJECT -> OBJECT"
   load      | "load OBJECT -> OBJECT"
+  lookup    | "lookup OBJECT"
   silence   | "silence NODE"
   wake      | "wake NODE"
   delay     | "delay KIND from NODE to NODE"
@@ -71,6 +73,7 @@ pub fn parse(line: [u8], names: Names) -> Command? {
       :act(:unlink(object_named(from, names), object_named(to, names)))
     :load if operands is [from, "->", to] =>
       :act(:load(object_named(from, names), object_named(to, names)))
+    :lookup if operands is [object] => :look_up(object_named(object, names))
     :silence if operands is [node] => :fault(:silence(node_named(node, names).machine()))
     :wake if operands is [node] => :fault(:wake(node_named(node, names).machine()))
     :delay => :fault(:delay(route(verb, operands, names)))

@@ -21,6 +21,7 @@ test "commands are read with their names looked up" {
   expect parsed("new y at b") == :create("y", b)
   expect parsed("send\tx  from b to a  # back") == :act(:send(x, b, a))
   expect parsed("link x -> x") == :act(:link(x, x))
+  expect parsed("lookup x") == :look_up(x)
   expect parsed("lose receipt from b to a")
     == :fault(:lose(Route { kind: :receipt, from: b.machine(), to: a.machine() }))
   expect parsed("deliver 2") == :deliver(2)
@@ -31,6 +32,8 @@ test mistake_in {
   "new y"                        => "expected 'new OBJECT at NODE'"
   "nodes"                        => "expected 'nodes NODE...'"
   "wake a b"                     => "expected 'wake NODE'"
+  "lookup"                       => "expected 'lookup OBJECT'"
+  "lookup y"                     => "unknown object 'y'"
   "delay release a b"            => "expected 'delay KIND from NODE to NODE'"
   "deliver -1"                   => "expected 'deliver [COUNT]'"
   "deliver 99999999999999999999" => "expected 'deliver [COUNT]'"

@@ -5,6 +5,7 @@ import ./names { Names }
 import ./node { Refusal }
 import ./report
 import ./script { Command, Mistake }
+import ./verdicts { TooLate }
 
 // A script stops at its first mistake, and what it had printed by then is kept.
 pub data Outcome { output: Text, stop: Stop? = none }
@@ -60,6 +61,7 @@ fn Session.obey(edit self, command: Command) {
     :deliver(some(count)) => for _ in 0..count {
       if not @cluster.step() { break }
     }
+    :look_up(object) => @look_up(object)
     :begin_trace(suspect) => @begin_trace(suspect)
     :time_out => @cluster.time_out()
     :collect => @cluster.collect()
@@ -82,12 +84,28 @@ fn Session.act(edit self, action: Action) {
   }
 }
 
-fn Session.begin_trace(edit self, suspect: ObjectId) {
-  if @cluster.freed.has(suspect) {
-    fail Mistake { message: "{@names.object(suspect)} has been freed" }
-  }
+fn Session.look_up(edit self, object: ObjectId) {
+  @check_not_freed(object)
+  @cluster.look_up(object) catch TooLate(reason) {
+    name = @names.object(object)
+    message = match reason {
+      :named => "{name} is being freed by a trace"
+      :confirmed => "{name} may be freed by a trace that {@names.node(object.owner)} has confirmed"
+    }
 
+    fail Mistake { message }
+  }
+}
+
+fn Session.begin_trace(edit self, suspect: ObjectId) {
+  @check_not_freed(suspect)
   @cluster.begin_trace(suspect)
+}
+
+fn Session.check_not_freed(self, object: ObjectId) {
+  if @cluster.freed.has(object) {
+    fail Mistake { message: "{@names.object(object)} has been freed" }
+  }
 }
 
 fn Session.print_progress(edit self) {

@@ -21,7 +21,7 @@ pub type Trace {
   pub readonly sighted: Map<Place, Sighting> = Map(),
   unanswered: Set<Place>,
   unasked: List<Place>,
-  unconfirmed: Set<NodeId> = Set(),
+  pub readonly unconfirmed: Set<NodeId> = Set(),
   pub readonly confirmed: ProofOnly<List<NodeId>> = proof_only([]),
 }
   // Nothing that leads to the suspect is overlooked.

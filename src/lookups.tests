@@ -1,0 +1,136 @@
+// Whole scripts in which programs look up their objects.
+import ./session { Outcome, Stop }
+
+// Runs a script that has "; " between its lines.
+fn run(script: Str, shows_messages: Bool = false) -> Outcome {
+  session.run(script.replace("; ", "\n"), shows_messages)
+}
+
+// The script must be free of mistakes.
+fn printed(script: Str, shows_messages: Bool = false) -> Text {
+  outcome = run(script, shows_messages)
+  expect outcome.stop is none
+  outcome.output
+}
+
+fn mistake_in(script: Str) -> Text { run(script).stop?.message else "none" }
+
+// x@a and y@b refer to each other, and nobody holds either.
+const dead_cycle = "nodes a b; new x at a; new y at b; send x from a to b; send y from b to a; deliver; link x -> y; link y -> x; drop x at a; drop y at a; drop x at b; drop y at b; deliver"
+
+test "an owner gets back what a remote holder was keeping" {
+  script = "nodes a b; new x at a; send x from a to b; deliver; drop x at a"
+  expect printed("{script}; why x; lookup x; drop x at b") == """
+    x@a survives: program at b -> x@a
+    freed: 0
+    surviving: 1
+      x@a: program at a -> x@a
+
+    """
+}
+
+test "an owner gets back what a field was keeping, and one drop undoes two lookups" {
+  script = "nodes a; new p at a; new x at a; link p -> x; drop x at a"
+  expect printed("{script}; lookup x; lookup x; lookup p; unlink p -> x; why x; drop x at a") == """
+    x@a survives: program at a -> x@a
+    freed: 1
+      x@a: no references left
+    surviving: 1
+      p@a: program at a -> p@a
+
+    """
+}
+
+test "a lookup revives a dead cycle, until the program lets go again" {
+  expect printed("{dead_cycle}; lookup y; collect; report; drop y at b") == """
+    freed: 0
+    surviving: 2
+      x@a: program at b -> y@b -> x@a
+      y@b: program at b -> y@b
+    freed: 2
+      x@a: found dead by the trace of x
+      y@b: found dead by the trace of x
+    surviving: 0
+
+    """
+}
+
+test "an owner hands back what it kept for a crashed node" {
+  script =
+    "nodes a b; new x at a; new w at a; link x -> w; drop w at a; send x from a to b; deliver"
+  lines = "drop x at a; crash b; why w; lookup x; restart b; send x from a to b; drop x at a"
+  expect printed("{script}; {lines}") == """
+    w@a survives: kept for crashed b -> x@a -> w@a
+    freed: 0
+    surviving: 2
+      x@a: program at b -> x@a
+      w@a: program at b -> x@a -> w@a
+
+    """
+}
+
+test "a lookup sends nothing, so it works at a silent node" {
+  script = "nodes a; new x at a; link x -> x; drop x at a; silence a"
+  expect printed("{script}; lookup x; deliver; why x; unlink x -> x", shows_messages: true) == """
+    x@a survives: program at a -> x@a
+    freed: 0
+    surviving: 1
+      x@a: program at a -> x@a
+
+    """
+}
+
+test "a freed object can't be looked up, even after its owner has crashed" {
+  script = "nodes a; new x at a; drop x at a"
+  expect run("{script}; why x; lookup x") == Outcome {
+    output: "x@a was freed: no references left\n",
+    stop: Stop { line_number: 5, message: "x has been freed" },
+  }
+
+  expect mistake_in("{script}; crash a; lookup x") == "x has been freed"
+}
+
+test "a lost object can't be looked up, even if its restarted owner has a reference to it" {
+  script = "nodes a b; new y at b; send y from b to a; deliver; crash b"
+  expect mistake_in("{script}; lookup y") == "y was lost"
+  expect run("{script}; restart b; send y from a to b; drop y at a; deliver; why y; lookup y")
+    == Outcome {
+      output: "y@b was lost: program at b -> y@b\n",
+      stop: Stop { line_number: 11, message: "y was lost" },
+    }
+}
+
+test "a lookup names no node" {
+  expect run("nodes a; new x at a; lookup x at a")
+    == Outcome { output: "", stop: Stop { line_number: 3, message: "expected 'lookup OBJECT'" } }
+}
+
+const named = "y is being freed by a trace"
+const confirmed = "y may be freed by a trace that b has confirmed"
+
+test "another node's lookup stops a trace, until that node has confirmed it" {
+  // The messages are a probe, its answer, a recheck, its confirmation, and then the verdict.
+  (count, outcome) = each(
+    (0, "trace of x: y is in use at b"),
+    (1, "trace of x: y changed at b"),
+    (2, "trace of x: y changed at b"),
+    (3, confirmed),
+    (4, named),
+    (5, "y has been freed"),
+  )
+  Outcome { output, stop } = run("{dead_cycle}; trace x; deliver {count}; lookup y")
+  expect (stop?.message else output.lines()[0]) == outcome
+}
+
+test "the tracer's own lookup stops its trace at any time, and the verdict comes later" {
+  (count, verdict) = each((0, "is in use"), (1, "is in use"), (2, "changed"), (3, "changed"))
+  expect printed("{dead_cycle}; trace x; deliver {count}; lookup x; why y") == """
+    y@b survives: program at a -> x@a -> y@b
+    trace of x: x {verdict} at a
+    freed: 0
+    surviving: 2
+      x@a: program at a -> x@a
+      y@b: program at a -> x@a -> y@b
+
+    """
+}

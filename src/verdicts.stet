@@ -1,0 +1,91 @@
+// Works out whether a lookup comes too late. A node that has confirmed another's trace has no more
+// say in the verdict, which frees the tracer's objects at once. So whatever its program then got
+// back would have a field that leads to a freed object.
+//
+// This looks at every node and the network, as no node can. It only decides whether a script may go
+// on, and tells the nodes nothing.
+import ./ids { NodeId, ObjectId }
+import ./messages { Envelope }
+import ./network { Network }
+import ./node { Node }
+import ./probes
+import ./trace { Trace }
+
+pub type TooLate =
+  | named      // by a verdict, which its owner has yet to hear
+  | confirmed  // by its owner, for a trace that can still reach a verdict
+
+data TraceId { tracer: NodeId, number: Int }
+
+pub type Verdicts {
+  named: Set<ObjectId> = Set(),
+  confirmed: Map<ObjectId, List<TraceId>> = Map(),  // by the object's owner
+  unfiled: List<(NodeId, TraceId)> = [],  // confirmations, which cost little until there's a lookup
+  stopped: Set<TraceId> = Set(),  // those that are known never to reach a verdict
+}
+
+pub fn Verdicts.new() -> Verdicts { Verdicts {} }
+
+// Has to be given each message as it's sent.
+pub fn Verdicts.note(edit self, envelope: Envelope) {
+  match envelope.message {
+    :confirm(number) => @unfiled.push((envelope.from, TraceId { tracer: envelope.to, number }))
+    :free(_, objects) => @named.extend(objects)
+    else => {}
+  }
+}
+
+// Unless this fails, the object has to be looked up next.
+pub fn Verdicts.allow_lookup(edit self, object: ObjectId, nodes: [Node], network: Network) {
+  if @named.has(object) { fail TooLate.named }
+  @file_confirmations(nodes)
+  traces = @confirmed.get(object) else return
+  if traces.any(id => not @stopped.has(id) and can_reach_verdict(id, object, nodes, network)) {
+    fail TooLate.confirmed
+  }
+
+  @stopped.extend(traces)
+  @confirmed.swap_remove(object)
+}
+
+fn Verdicts.file_confirmations(edit self, nodes: [Node]) {
+  for (node, id) in replace(edit @unfiled, []) {
+    tracing = open_trace(id, nodes) else continue
+    for place, _ in tracing.sighted {
+      if place.node == node and place.object.owner == node {
+        @confirmed.get_or_insert(place.object, []).push(id)
+      }
+    }
+  }
+}
+
+fn open_trace(id: TraceId, nodes: [Node]) -> read Trace? {
+  tracer = nodes[Int(id.tracer.machine())]
+  if tracer.id == id.tracer { tracer.traces.get(id.number) } else { none }
+}
+
+// Whether the trace could get all its confirmations even after a lookup of one of its objects. A
+// recheck is never sent again, so each has to be under way, or else its recheck does.
+fn can_reach_verdict(id: TraceId, looked_up: ObjectId, nodes: [Node], network: Network) -> Bool {
+  tracing = open_trace(id, nodes) else return false
+  if nodes[Int(id.tracer.machine())].find_lookup(tracing) is not none { return false }
+  tracing.unconfirmed.all(
+    node => is_confirming(node, id, network)
+      or (node != looked_up.owner and would_confirm(node, id, nodes, network))
+  )
+}
+
+fn is_confirming(node: NodeId, id: TraceId, network: Network) -> Bool {
+  network.can_bring(:confirm, node, id.tracer, message => message == :confirm(id.number))
+}
+
+fn would_confirm(node: NodeId, id: TraceId, nodes: [Node], network: Network) -> Bool {
+  network.can_bring(
+    :recheck,
+    id.tracer,
+    node,
+    message => message is :recheck(number, versions)
+      and number == id.number
+      and probes.find_change(nodes[Int(node.machine())].heap, versions) is none,
+  )
+}
