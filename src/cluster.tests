@@ -5,6 +5,7 @@ import ./model { Model }
 import ./network { Route }
 import ./probes
 import ./survivors { Anchor, Survivors }
+import ./verdicts { TooLate }
 
 const a = NodeId(0)
 const b = NodeId(1)
@@ -590,6 +591,106 @@ test "whichever nodes crash, and whenever, all the garbage and nothing else is f
 test "the same, in a fixed set of crashing worlds" {
   set_time_limit(120s)
   for seed in 0..3000 { run_crashing_world(seed) }
+}
+
+// Returns the reason if it's refused.
+fn World.look_up(edit self, object: ObjectId) -> TooLate? {
+  // The cluster has to see what's under way.
+  for envelope in replace(edit @pending, []) { @cluster.network.post(envelope) }
+  network = copy @cluster.network
+  @cluster.look_up(object) catch TooLate(reason) {
+    @check_harm_of_lookup(object)
+    return reason
+  }
+
+  @model.held.add((object.owner, object))
+  expect drained(@cluster.network) == drained(network)
+  expect Set.of(@cluster.nodes.flat_map(holds_of)) == @model.held
+  none
+}
+
+fn drained(take network: Network) -> List<(Envelope, Fate)> {
+  var messages = List<(Envelope, Fate)>()
+  while network.next() is some(next) { messages.push(next) }
+  messages
+}
+
+fn holds_of(node: Node) -> List<(NodeId, ObjectId)> {
+  node.heap.entries.keys()
+    .filter(object => node.heap.is_held(object))
+    .map(object => (node.id, object))
+}
+
+// A refusal has to be needed. If the lookup went ahead, and the rechecks and confirmations that are
+// under way got through, the program could reach an object that's gone.
+fn World.check_harm_of_lookup(self, object: ObjectId) {
+  var world = copy self
+  expect not world.model.reachable().has(object)
+  world.cluster.run(object.owner, node => node.look_up(object))
+  under_way = drained(world.cluster.network).map(next => next.0) + world.delayed
+  world.cluster.network = Network.new()
+  for node in world.model.crashed { world.cluster.network.crash(node) }
+  for node in world.model.buried { world.cluster.network.bury(node) }
+  for envelope in under_way { world.cluster.network.post(envelope) }
+  for kind in [Kind.recheck, Kind.confirm] {
+    world.gather()
+    for envelope in world.pending.filter(envelope => envelope.message.kind() == kind) {
+      world.deliver(envelope)
+    }
+  }
+
+  reached = world.model.chain_lengths([object], Set.of(world.model.objects))
+  expect reached.any((other, _) => not world.cluster.is_allocated(other))
+}
+
+// The programs keep letting go of everything, so that lookups race with traces of dead cycles.
+// Returns how each lookup went.
+fn run_world_with_lookups(seed: Int) -> List<TooLate?> {
+  var world = World.new(seed), outcomes = List<TooLate?>()
+  slow = [Kind.recheck, Kind.confirm, Kind.free, world.any_kind()][world.rng.below(4)]
+  has_crashes = world.rng.chance(0.3)
+  for _ in 0..400 {
+    match world.rng.below(200) {
+      0 => world.collect_amid_faults()
+      1..=3 => world.disturb()
+      4 => {
+        node = world.any_node()
+        if has_crashes and not world.model.crashed.has(node) { world.crash(node) }
+      }
+      5..=6 => if world.rng.choice(world.down_nodes()) is some(node) {
+        world.bury(node, restarts: world.rng.chance(0.6))
+      }
+      7..=16 => if world.rng.choice(world.cluster.allocated()) is some(object) {
+        outcomes.push(world.look_up(object))
+      }
+      17..=46 => if world.rng.choice(world.model.held.keys()) is some((at, object)) {
+        world.act(:drop(object, at))
+      }
+      47..=100 => world.run_network(slow)
+      else => world.take_turn(slow)
+    }
+
+    world.forget_doomed()
+    world.check_safety()
+  }
+
+  for node in world.down_nodes() { world.bury(node, restarts: false) }
+  world.finish()
+  outcomes
+}
+
+test "whenever programs look up objects, all the garbage and nothing else is freed" (seed: Int) {
+  _ = run_world_with_lookups(seed)
+}
+
+test "the same, in a fixed set of worlds with lookups" {
+  set_time_limit(120s)
+  outcomes = List.filled_by(3000, run_world_with_lookups).flat_map(world => world)
+
+  // These worlds do try what they're here for.
+  expect outcomes.count(outcome => outcome is none) >= 10_000
+  expect outcomes.count(outcome => outcome == :named) >= 100
+  expect outcomes.count(outcome => outcome == :confirmed) >= 100
 }
 
 test "a silent node keeps just what the references to and from it can reach" {

@@ -134,3 +134,61 @@ test "the tracer's own lookup stops its trace at any time, and the verdict comes
 
     """
 }
+
+test "a lookup is refused while the verdict is on its way or lost, and the object still goes" {
+  fault = each("delay free from a to b", "lose free from a to b")
+  script = "{dead_cycle}; {fault}; delay release from a to b; trace x; deliver"
+  expect mistake_in("{script}; lookup y") == named
+  expect mistake_in("{script}; timeout; crash a; lookup y") == named
+  expect printed("{script}; resume release from a to b").ends_with("surviving: 0\n")
+}
+
+test "a confirmation bars a lookup only while its trace can reach a verdict" {
+  delay = "delay confirm from b to a; trace x; deliver"
+  (lines, mistake) = each(
+    (delay, confirmed),
+    ("duplicate confirm from b to a; lose confirm from b to a; trace x; deliver 4", confirmed),
+    ("{delay}; timeout", "none"),
+    ("{delay}; delay confirm from a to b; collect", "none"),
+    ("{delay}; crash a", "none"),
+    ("{delay}; nodes c; crash a; restart a", "none"),  // y stays until c has answered b
+    ("{delay}; lookup x; drop x at a", "none"),
+    ("lose confirm from b to a; trace x; deliver", "none"),
+    ("duplicate recheck from a to b; lose confirm from b to a; trace x; deliver 3", confirmed),
+    ("trace x; deliver 3; silence b; deliver", "none"),
+  )
+  script = "{dead_cycle}; {lines}; lookup y; wake b; resume confirm from b to a"
+  expect mistake_in(script) == mistake
+  if mistake == "none" {
+    expect printed(script).contains("  y@b: program at b -> y@b\n")
+  }
+}
+
+test "a confirmation from one node doesn't bar a lookup if another can't confirm" {
+  // y@b and z@c refer to each other too, and b confirms while c's recheck is held back.
+  third = "nodes c; new z at c; lookup y; send y from b to c; send z from c to b; deliver"
+  links = "link y -> z; link z -> y; drop y at b; drop z at b; drop y at c; drop z at c"
+  script = "{dead_cycle}; {third}; {links}; delay recheck from a to c; trace x; deliver"
+  held = "delay confirm from c to a; resume recheck from a to c; deliver"
+  (lines, mistake) = each(
+    ("", confirmed),
+    ("lookup z", "none"),
+    ("crash c", "none"),
+    ("{held}; crash c", confirmed),
+    ("{held}; crash c; bury c", "none"),
+  )
+  expect mistake_in("{script}; {lines}; lookup y; resume recheck from a to c") == mistake
+}
+
+test "what only hangs from a dead cycle can be looked up at any point in its trace" {
+  script = "{dead_cycle}; new w at b; lookup y; link y -> w; drop y at b; drop w at b"
+  expect printed("{script}; trace x; deliver {each(0..5)}; lookup w") == """
+    trace of x: found 2 dead objects
+    freed: 2
+      x@a: found dead by the trace of x
+      y@b: found dead by the trace of x
+    surviving: 1
+      w@b: program at b -> w@b
+
+    """
+}
