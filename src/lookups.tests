@@ -164,6 +164,19 @@ test "a confirmation bars a lookup only while its trace can reach a verdict" {
   }
 }
 
+test "a repeated recheck doesn't bar a lookup that it would see" {
+  faults = "duplicate recheck from a to b; lose confirm from b to a"
+  script = "{dead_cycle}; {faults}; trace x; deliver 3; delay recheck from a to b; deliver"
+  expect printed("{script}; lookup y; resume recheck from a to b")
+    .starts_with("trace of x: y changed at b\nfreed: 0\n")
+}
+
+test "a lookup of another object neither stops a trace nor hides an earlier lookup" {
+  script = "{dead_cycle}; new p at a; link p -> p; drop p at a; trace x; deliver 3"
+  expect printed("{script}; lookup p").starts_with("trace of x: found 2 dead objects\n")
+  expect printed("{script}; lookup x; lookup p").starts_with("trace of x: x changed at a\n")
+}
+
 test "a confirmation from one node doesn't bar a lookup if another can't confirm" {
   // y@b and z@c refer to each other too, and b confirms while c's recheck is held back.
   third = "nodes c; new z at c; lookup y; send y from b to c; send z from c to b; deliver"
