@@ -20,8 +20,11 @@ data TraceId { tracer: NodeId, number: Int }
 pub type Verdicts {
   named: Set<ObjectId> = Set(),
   confirmed: Map<ObjectId, List<TraceId>> = Map(),  // by the object's owner
-  unfiled: List<(NodeId, TraceId)> = [],  // confirmations, which cost little until there's a lookup
-  stopped: Set<TraceId> = Set(),  // those that are known never to reach a verdict
+  stopped: Set<TraceId> = Set(),                    // those that are known never to reach a verdict
+
+  // These are only filed at a lookup, so that a script with none doesn't pay for that.
+  newly_named: List<ObjectId> = [],
+  new_confirmations: List<(NodeId, TraceId)> = [],
 }
 
 pub fn Verdicts.new() -> Verdicts { Verdicts {} }
@@ -29,14 +32,16 @@ pub fn Verdicts.new() -> Verdicts { Verdicts {} }
 // Has to be given each message as it's sent.
 pub fn Verdicts.note(edit self, envelope: Envelope) {
   match envelope.message {
-    :confirm(number) => @unfiled.push((envelope.from, TraceId { tracer: envelope.to, number }))
-    :free(_, objects) => @named.extend(objects)
+    :confirm(number) =>
+      @new_confirmations.push((envelope.from, TraceId { tracer: envelope.to, number }))
+    :free(_, objects) => @newly_named.extend(objects)
     else => {}
   }
 }
 
 // Unless this fails, the object has to be looked up next.
 pub fn Verdicts.allow_lookup(edit self, object: ObjectId, nodes: [Node], network: Network) {
+  @named.extend(replace(edit @newly_named, []))
   if @named.has(object) { fail TooLate.named }
   @file_confirmations(nodes)
   traces = @confirmed.get(object) else return
@@ -49,7 +54,7 @@ pub fn Verdicts.allow_lookup(edit self, object: ObjectId, nodes: [Node], network
 }
 
 fn Verdicts.file_confirmations(edit self, nodes: [Node]) {
-  for (node, id) in replace(edit @unfiled, []) {
+  for (node, id) in replace(edit @new_confirmations, []) {
     tracing = open_trace(id, nodes) else continue
     for place, _ in tracing.sighted {
       if place.node == node and place.object.owner == node {
