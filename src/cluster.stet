@@ -120,6 +120,11 @@ pub fn Cluster.act(edit self, action: Action) {
 
 // The object mustn't have been freed.
 pub fn Cluster.look_up(edit self, object: ObjectId) {
+  // No other node is changed, and so nothing that another program holds.
+  claim @nodes.size == old @nodes.size and every index, node in old @nodes {
+    index == Int(object.owner.machine()) or identical(@nodes[index], node)
+  }
+
   @check_not_lost(object)
   @verdicts.allow_lookup(object, @nodes, @network)
   @run(object.owner, node => node.look_up(object))

@@ -151,6 +151,9 @@ pub type Node {
   claim every number, _ in @traces { number <= @last_number }
   claim every method except [update_trace] { reopens_no_trace(old self, self) }
 
+  // Only a later lookup can make the node forget one.
+  claim every method except [look_up, update_trace] { identical(@lookups, old @lookups) }
+
   // A trace counts only the answers and confirmations that were sent for it.
   claim every number, tracing in @traces {
     every place, sighting in tracing.sighted { @was_told_of(number, place, sighting) }
@@ -227,6 +230,24 @@ pub fn Node.load(edit self, from: ObjectId, to: ObjectId) {
 // for that, but it can't take back a confirmation that it has sent for another node's.
 pub fn Node.look_up(edit self, object: ObjectId) {
   require object.owner == @id and @heap.entries.has(object)
+  claim every other: ObjectId {
+    @heap.is_held(other) == (other == object or (old @heap).is_held(other))
+      and @heap.entries.has(other) == (old @heap).entries.has(other)
+  }
+
+  claim @said == old @said and identical(@output, old @output)
+
+  // A trace can tell, both by a recheck and by `find_lookup`.
+  claim if (old @heap).is_held(object) {
+    identical(self, old self)
+  } else {
+    @heap.entries[object].version > (old @heap).entries[object].version
+      and @lookups.get(object) == @heap.entries[object].version
+  }
+
+  claim @traces.is_empty() or every other: ObjectId {
+    other == object or @lookups.get(other) == (old @lookups).get(other)
+  }
 
   if @heap.is_held(object) { return }
   @heap.hold(object)

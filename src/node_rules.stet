@@ -76,11 +76,20 @@ spec fn Node.may_say(self, to: NodeId, message: Message) -> Bool {
       }
     }
     :free(_, objects) => any _, tracing in @traces {
-      tracing.stage is :dead and every object in objects {
+      tracing.stage is :dead and @has_no_lookup_since(tracing) and every object in objects {
         object.owner == to and tracing.sighted.has(Place { node: to, object })
       }
     }
     else => true
+  }
+}
+
+// Whether each of the node's lookups came before the trace saw that object here, if it did.
+spec fn Node.has_no_lookup_since(self, tracing: Trace) -> Bool {
+  every object, version in @lookups {
+    if tracing.sighted.get(Place { node: @id, object }) is some(sighting) {
+      version <= sighting.version
+    }
   }
 }
 

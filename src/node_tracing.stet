@@ -129,6 +129,8 @@ fn Node.advance(edit self, number: Int) {
 // Returns a place that the node's program has looked up since the trace saw it. The node confirms
 // its own trace at once, so a lookup can come after that and before the verdict.
 pub fn Node.find_lookup(self, tracing: Trace) -> Place? {
+  claim (result is none) == @has_no_lookup_since(tracing)
+
   if @lookups.is_empty() { return none }  // only to save time
   for place, sighting in tracing.sighted {
     if place.node == @id
@@ -174,6 +176,7 @@ fn Node.end_trace(edit self, number: Int) -> Trace {
 // An owner that misses this message keeps its objects until a release or another trace frees them.
 fn Node.free_dead(edit self, number: Int) {
   proved require @traces.get(number) is some(tracing) and tracing.stage is :dead
+  proved require @has_no_lookup_since(@traces[number])
   claim not @traces.has(number)
 
   suspect = @traces[number].suspect.object
