@@ -11,7 +11,7 @@ Collects garbage among simulated nodes that hold references to each other's obje
     surviving: 1
       z@b: program at a -> z@b
 
-`x@a` is the object x, which node a owns. With no file, the script comes from standard input, and `--messages` prints all the traffic. The exit code is 1 for a mistake in the script, 2 for a bad option or an unreadable file, and 3 for lost output. A closed pipe, as with `| head`, ends it quietly with 141. examples/ also has a late release, a silent node and a crash.
+`x@a` is the object x, which node a owns. With no file, the script comes from standard input, and `--messages` prints all the traffic. The exit code is 1 for a mistake in the script, 2 for a bad option or an unreadable file, and 3 for lost output. A closed pipe, as with `| head`, ends it quietly with 141. examples/ also has a late release, a silent node, a crash and a lookup.
 
 ## Scripts
 Each line is a command, and `#` starts a comment. Every script ends with an implied `collect` and `report`.
@@ -24,6 +24,7 @@ Each line is a command, and `#` starts a comment. Every script ends with an impl
 | `drop x at a` | The program at a lets go of x. |
 | `link x -> y` | The program at x's owner, which must hold both, gives x a field for y. |
 | `unlink x -> y`, `load x -> y` | That program, which must hold x, removes the field, or reads it and so holds y. |
+| `lookup x` | The program at x's owner holds x again, at once, whatever was keeping it. It prints nothing and sends no message. |
 | `deliver`, `deliver 3` | Messages come up in order until there are none, or just the next three do. |
 | `trace x` | x's owner begins a trace. The verdict is printed when it comes. |
 | `timeout` | Open traces give up, and unanswered references, registrations, releases and inquiries are sent again. |
@@ -38,14 +39,20 @@ Each line is a command, and `#` starts a comment. Every script ends with an impl
 
 A KIND is one of the fourteen messages in bold below.
 
-A node that's down can't `new`, `send`, `drop` or `crash`, and only such a node can be buried or restarted. Programs can still pass around a reference to a lost object, but it keeps nothing alive. The object can't be traced, or be on the left of `link`, `unlink` or `load`.
+A node that's down can't `new`, `send`, `drop` or `crash`, and only such a node can be buried or restarted. Programs can still pass around a reference to a lost object, but it keeps nothing alive. The object can't be traced or looked up, or be on the left of `link`, `unlink` or `load`.
+
+A name keeps nothing alive, and `lookup` of a freed object is a mistake. So is one that comes too late to stop another node's trace, since it would get an object whose fields lead to a freed one:
+- `y may be freed by a trace that b has confirmed`, while that trace can still reach its verdict. After a `timeout` it can't.
+- `y is being freed by a trace`, once the verdict has been reached, though b hasn't heard it and the report still lists y as surviving.
+
+The simulation decides these two from all the nodes and the network (src/verdicts.stet). They aren't rules that a node could follow alone: see NOTES.md.
 
 A survivor's chain starts with `program at a` or `message from a to b` if it can be reached. Garbage that the nodes can't free yet starts with `kept for crashed b`, `a awaits a receipt from b`, `a awaits a release from b` or `dead cycle`. A report shows the last eight objects of a chain. If any objects are lost, it lists them before the survivors, each with its chain from a program or a message, or else as `out of reach`.
 
 ## The rules that a node follows
 - **Passing a reference.** The sender of a **reference** protects the object until it gets a **receipt**. A new holder sends the owner a numbered **register**, and sends the receipt when the owner answers **registered**, or when it has let go again. So the object is always either listed or protected.
 - **Letting go.** A holder's **release** names the registration that it ends, so a late one can't cancel a newer one. The owner answers **released**. An object with no references left is freed at once.
-- **Tracing.** An owner suspects any object that its own program can't reach locally. It sends a **probe** to each holder, and the **answer** says whether the object is in use there, or else what leads to it. If nothing turns out to be in use, a **recheck** asks each node whether those references are as they were, and it replies **confirm** or **changed**. Only when all have confirmed does **free** go to the owners.
+- **Tracing.** An owner suspects any object that its own program can't reach locally. It sends a **probe** to each holder, and the **answer** says whether the object is in use there, or else what leads to it. If nothing turns out to be in use, a **recheck** asks each node whether those references are as they were, and it replies **confirm** or **changed**. Only when all have confirmed does **free** go to the owners. A lookup counts as a change, and the node that began the trace checks for its own lookups once more before the verdict.
 - **Burying.** A dead node may have passed a reference to a holder that isn't listed yet. So a node that keeps anything for a buried one first sends **inquire** to every unburied node. Each answers **cleared** once no reference that it got from a buried node is waiting for its registration. When all have answered, the node *writes off* the buried ones: it unlists them, and stops protecting what it sent them. Both messages have the number of burials so far, and another burial starts the inquiry again. So this waits for a node that's silent, or down and unburied, though other garbage doesn't. A reference to a buried node's object isn't registered or released.
 
 In a collection, a node first surveys all its suspects with one set of probes, and traces only those that look dead. If faults make those traces repeat each other's work, it traces the rest together. A ring of a million objects on five nodes takes about 9 s and 1.7 GB. A script that buries the holder of 100,000 objects takes about half a second.
@@ -54,6 +61,7 @@ The time can still grow with the square of a script's size in these cases:
 - **Many nodes.** Each makes its own survey. A live object that has links to and from 2,000 nodes takes about 10 s.
 - **Many rounds.** Each surveys everything again. A collection may need one for each `lose`, or while messages are delayed, one for each cycle in a chain of dead cycles.
 - **Many burials.** At each, every node looks through its whole memory.
+- **Many lookups amid many stuck traces.** For each open trace that the owner has confirmed, one lookup may search all the messages that are under way.
 - **Many `why` lines.** Each works out every survivor's chain.
 
 src/node.stet and its parts have these rules, and src/cluster.stet joins nodes to the network.
@@ -71,11 +79,12 @@ These assume that a node is only given messages that were sent to it earlier, th
 - A holder's registration numbers for an object rise. A release names a registration that the holder made and has ended, and never its current one or a later one.
 - Each finding in an answer is true when it's sent, and a trace counts only the sightings and confirmations that came with its number.
 - A recheck has every place that the trace saw at that node, with the version that it saw. A node confirms only if all the versions in such a recheck are still current.
-- `free` names only objects that a dead trace saw.
+- `free` names only objects that a dead trace saw, and isn't sent if the node has a record of looking up one of them since the trace saw it.
 - A node that has sent `cleared` owes none of those buried nodes a receipt, then or later.
 
 **Proved of one node's state:**
 - A program holds what it has made or loaded, and goes on holding a reference until it drops that one. An object that hasn't been freed keeps each field that it was given until the program unlinks it.
+- A lookup makes the program hold that object, and changes no other hold, no field and no other node. The node sends nothing. If the program held the object already, the node doesn't change at all. Otherwise the object gets a new version, and the node keeps a record of the lookup for as long as any trace that was open then still is.
 - A node counts another as dead only on the news of its burial, and never from silence. It writes one off only when, for that burial or a later one, all the nodes that were left unburied have answered `cleared`.
 - A timeout ends every open trace, and a `changed` ends the one that it names. Ending a trace that way sends nothing, and it never opens again.
 - Once a registration has arrived, its holder stays listed, whatever older releases arrive before or after it.
@@ -88,6 +97,7 @@ These assume that a node is only given messages that were sent to it earlier, th
 
 **Only tested:**
 - That a verdict names nothing reachable. The pieces above aren't joined into one proof that the answers were all true at one moment, and that the objects stay dead afterward. So "a reachable object is never freed" isn't proved of what traces free.
+- That a lookup is refused when it comes too late for a trace, and that no other lookup of a surviving object is.
 - That a node stops a trace as soon as an answer is bad, and what a silent node keeps alive.
 - That all garbage is freed once the network mends and every crashed node is buried, that only what's kept for a crashed node waits for a burial, and that the nodes then stop repeating messages. The proofs say when a message may be sent, and not that it is.
 - What a crash loses, and that nothing carries over to a restarted node but its faults.
@@ -95,6 +105,6 @@ These assume that a node is only given messages that were sent to it earlier, th
 - That delayed rechecks, confirmations and verdicts leave a round's work in proportion to the heaps.
 - The script language and the report's wording, by examples.
 
-Most of these are tested by random programs that run beside a plain model (src/cluster.tests), on a network that loses, repeats and reorders messages, with traces overlapping. Nothing reachable may be freed at any step. In some worlds nodes fall silent, and objects are made and collected amid the faults. In some they also crash, are buried and restart. Others have a hundred objects or more, so that references move during long traces whose answers come in parts.
+Most of these are tested by random programs that run beside a plain model (src/cluster.tests), on a network that loses, repeats and reorders messages, with traces overlapping. Nothing reachable may be freed at any step. In some worlds nodes fall silent, and objects are made and collected amid the faults. In some they also crash, are buried and restart. In some, lookups race with traces, and each refused one is tried on a copy of the world, where it has to lead to a freed or lost object. Others have a hundred objects or more, so that references move during long traces whose answers come in parts.
 
 **Checked at run time:** the program panics if a verdict names an object that its owner is using, or if a report finds that a freed object can be reached.
