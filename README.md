@@ -67,42 +67,57 @@ The time can still grow with the square of a script's size in these cases:
 src/node.stet and its parts have these rules, and src/cluster.stet joins nodes to the network.
 
 ## What's proved, and what's tested
-**Proved of all the nodes together** (src/node_safety.stet), whatever is lost, repeated or delayed, and whichever nodes crash:
-- Unless a trace's verdict names it or its owner crashes, an object stays in its owner's memory while a program on any unburied node holds it, an object on such a node has a field for it, or a reference to it has been sent between two of them and hasn't arrived. That includes a reference that came by way of nodes that have since been buried.
-- Once a holder's registration has been answered, the owner lists it for as long as it has the reference, or until a verdict names the object, the owner crashes or the holder is buried. No release cancels that.
+The main rule is that a reachable object is never freed. That's proved of objects that go with `no references left`. For those that a trace finds dead, the trace's steps are proved, but the rule itself is only tested.
 
-These assume that a node is only given messages that were sent to it earlier, that all nodes hear of burials in the same order, and that each burial lists all the unburied nodes. That the simulation keeps to that, and buries only crashed nodes, is only tested.
+The proofs are about the nodes and the network. That a script's commands reach them, and that the report tells what they did, is only tested. The proofs also say when a message may be sent, and not that it ever is.
 
-**Proved of what a node sends** (src/node_rules.stet):
+**Proved of all the nodes together** (src/node_safety.stet), whatever is lost, repeated or delayed, and whichever nodes crash. Each rule holds until a trace finds the object dead or its owner crashes.
+- An object stays while an unburied node's program holds it, or one of that node's objects has a field for it. That's so even if the reference came by way of nodes that are now buried.
+- An object stays while a reference to it has been sent between two unburied nodes, and hasn't arrived.
+- Once a holder has heard `registered`, the owner lists it until it gives up the reference or is buried. No late release cancels that.
+
+These assume that a node only gets messages that were sent to it earlier, that all nodes hear of burials in the same order, and that the news of each lists all the unburied nodes.
+
+The next four groups are proved of each node by itself (src/node.stet, src/node_rules.stet and the modules that they use).
+
+**Proved of references:**
+- A program holds what it has made or loaded, and keeps each reference until it drops that one. An object keeps each field until the program unlinks it or the object is freed.
+- An object isn't freed as unused while its owner's program holds it, it's protected in transit, it has a listed holder, or another of the owner's objects has a field for it.
 - The sender of a reference protects the object until that reference's receipt comes, or it writes off the receiver.
 - A receipt waits until the owner has answered the receiver's current registration, unless the receiver is the owner, has let go or knows that the owner is buried.
-- A holder's registration numbers for an object rise. A release names a registration that the holder made and has ended, and never its current one or a later one.
-- Each finding in an answer is true when it's sent, and a trace counts only the sightings and confirmations that came with its number.
-- A recheck has every place that the trace saw at that node, with the version that it saw. A node confirms only if all the versions in such a recheck are still current.
-- `free` names only objects that a dead trace saw, and isn't sent if the node has a record of looking up one of them since the trace saw it.
+- A holder's registration numbers for an object rise, and a release only names a registration that has ended.
+- Once a registration has reached the owner, no older release unlists its holder, whichever arrives first.
+
+**Proved of traces:**
+- An answer says truly whether the object is in use at that node. If it isn't, the answer leaves out no field or listed holder there that leads to it.
+- A trace finds objects dead only if it has followed every lead in its answers, found nothing in use, and then had a `confirm` from each node involved. It counts only answers and confirmations that have its own number.
+- A recheck covers all that the trace saw at a node. The node confirms only if none of that has changed, even if it has changed back.
+- A timeout ends every open trace, and a `changed` ends the one that it names. Such a trace sends no `free`, and no trace that has stopped ever goes on.
+- `free` names only objects that a trace has found dead.
+- If the answers behind that verdict were all true at one moment, then at that moment no chain of fields and listed holders led to those objects from one that was held or being sent.
+
+**Proved of a lookup that isn't refused:**
+- It makes the program hold that object. It changes no other hold, no field and no other node, and sends nothing.
+- If the program held the object already, its node doesn't change at all.
+- Otherwise the node sends no more `confirm` to a trace that has already seen the object there. If the trace is the node's own, it sends no `free`.
+
+**Proved of burials:**
+- A node counts another as dead only on the news of its burial, and never from silence.
+- It writes off a buried node only when every unburied node has answered `cleared`, for that burial or a later one.
 - A node that has sent `cleared` owes none of those buried nodes a receipt, then or later.
 
-**Proved of one node's state:**
-- A program holds what it has made or loaded, and goes on holding a reference until it drops that one. An object that hasn't been freed keeps each field that it was given until the program unlinks it.
-- A lookup makes the program hold that object, and changes no other hold, no field and no other node. The node sends nothing. If the program held the object already, the node doesn't change at all. Otherwise the object gets a new version, and the node keeps a record of the lookup for as long as any trace that was open then still is.
-- A node counts another as dead only on the news of its burial, and never from silence. It writes one off only when, for that burial or a later one, all the nodes that were left unburied have answered `cleared`.
-- A timeout ends every open trace, and a `changed` ends the one that it names. Ending a trace that way sends nothing, and it never opens again.
-- Once a registration has arrived, its holder stays listed, whatever older releases arrive before or after it.
-- Without a trace's verdict, clearing out unused objects never removes one that the node's program holds, that it's protecting in transit, that has a listed holder, or that a remaining object of the node has a field for.
-- A trace ends as dead only if each place that its answers name has been answered for as not in use, and each node involved has confirmed since. One that hears of an object in use or a missing reference while it probes, is told of a change or gives up waiting has stopped for good.
-- A node's record of an object gets a new version whenever it changes, and a recheck passes only if the versions are the same.
-- If a dead trace's answers were all true at one moment, then at that moment no chain of fields and listed holders led to its objects from one that was held or being sent.
-
-**Proved of the simulated network:** when a message comes up, it's delivered unless a fault is in force for it, its receiver has crashed or its sender is buried. It uses up one `lose` and one `duplicate` if any are waiting for it.
+**Proved of the simulated network:** a message that comes up gets through unless a fault is in force for it, its receiver has crashed or its sender is buried, and in those cases it doesn't. It uses up one `lose` and one `duplicate` if any are waiting for it.
 
 **Only tested:**
-- That a verdict names nothing reachable. The pieces above aren't joined into one proof that the answers were all true at one moment, and that the objects stay dead afterward. So "a reachable object is never freed" isn't proved of what traces free.
+- That a trace frees nothing reachable. The steps above aren't joined into a proof that its answers were all true at one moment, and that the objects stay dead afterward.
 - That a lookup is refused when it comes too late for a trace, and that no other lookup of a surviving object is.
-- That a node stops a trace as soon as an answer is bad, and what a silent node keeps alive.
-- That all garbage is freed once the network mends and every crashed node is buried, that only what's kept for a crashed node waits for a burial, and that the nodes then stop repeating messages. The proofs say when a message may be sent, and not that it is.
+- That a trace stops as soon as an answer shows an object in use or a reference gone, and what a silent node keeps alive.
+- That all garbage is freed once the network mends and every crashed node is buried, and that the nodes then stop repeating messages. Also that only what's kept for a crashed node waits for a burial.
+- That the simulation keeps to the three assumptions above, and buries only crashed nodes.
+- That messages come up in order, that the fault commands start and end the right faults, and that a resumed message or a duplicate's copy comes up again.
 - What a crash loses, and that nothing carries over to a restarted node but its faults.
 - The report: each object is listed once, each link is real, a chain starts at a message only if that can still arrive, and a chain is a shortest one from the first kind of anchor that reaches it.
-- That delayed rechecks, confirmations and verdicts leave a round's work in proportion to the heaps.
+- That delayed rechecks, confirmations and verdicts leave a round's work in proportion to the number of objects and links. Delayed releases may not: see REVIEWS.md.
 - The script language and the report's wording, by examples.
 
 Most of these are tested by random programs that run beside a plain model (src/cluster.tests), on a network that loses, repeats and reorders messages, with traces overlapping. Nothing reachable may be freed at any step. In some worlds nodes fall silent, and objects are made and collected amid the faults. In some they also crash, are buried and restart. In some, lookups race with traces, and each refused one is tried on a copy of the world, where it has to lead to a freed or lost object. Others have a hundred objects or more, so that references move during long traces whose answers come in parts.
