@@ -1,0 +1,80 @@
+// Whole scripts in which dead objects are collected under a delay.
+import ./session
+
+// The script must be free of mistakes.
+fn printed(script: Str, shows_messages: Bool = false) -> Text {
+  outcome = session.run(script.replace("; ", "\n"), shows_messages)
+  expect outcome.stop is none
+  outcome.output
+}
+
+// `from` is at `here` and `to` is at `there`.
+fn link_across(from: Str, here: Str, to: Str, there: Str) -> Text {
+  "send {to} from {there} to {here}; deliver; link {from} -> {to}; drop {to} at {here}; "
+}
+
+// A table at b points to t and to each item of a list, which are at a.
+fn dead_list(size: Int) -> Text {
+  var script = "nodes a b; new h at b; link h -> h; new t at a; {link_across("h", "b", "t", "a")}"
+  for n in 0..size {
+    script.add("new s{n} at a; {link_across("h", "b", "s{n}", "a")}")
+    if n > 0 { script.add("link s{n} -> s{n - 1}; ") }
+  }
+
+  for n in 0..size { script.add("drop s{n} at a; ") }
+  "{script}drop t at a; drop h at b; deliver; delay release from b to a"
+}
+
+// t leads through each g to an item s. The index h points to each s too, and has children k.
+fn dead_index(size: Int) -> Text {
+  var script = "nodes a b; new t at a; new h at b; link t -> t; "
+  for n in 0..size {
+    script.add("new g{n} at b; new k{n} at b; new s{n} at a; ")
+    script.add(link_across("t", "a", "g{n}", "b"))
+    script.add(link_across("g{n}", "b", "s{n}", "a"))
+    script.add(link_across("h", "b", "s{n}", "a"))
+    script.add("link h -> k{n}; link k{n} -> h; drop g{n} at b; drop k{n} at b; drop s{n} at a; ")
+  }
+
+  "{script}drop t at a; drop h at b; deliver; delay release from a to b"
+}
+
+test "a list waits for the delayed releases of the table that pointed into it" {
+  expect printed(dead_list(3)) == """
+    freed: 2
+      t@a: found dead by the trace of t
+      h@b: found dead by the trace of t
+    surviving: 3
+      s0@a: a awaits a release from b -> s0@a
+      s1@a: a awaits a release from b -> s1@a
+      s2@a: a awaits a release from b -> s2@a
+
+    """
+}
+
+test "an index goes, though its items wait for delayed releases" {
+  expect printed(dead_index(2)) == """
+    freed: 4
+      t@a: found dead by the trace of t
+      h@b: found dead by the trace of h
+      k0@b: found dead by the trace of h
+      k1@b: found dead by the trace of h
+    surviving: 4
+      g0@b: b awaits a release from a -> g0@b
+      s0@a: b awaits a release from a -> g0@b -> s0@a
+      g1@b: b awaits a release from a -> g1@b
+      s1@a: b awaits a release from a -> g1@b -> s1@a
+
+    """
+}
+
+// How many words the last collection's messages and the report take.
+fn words_of_collection(script: Str) -> Int {
+  output = printed("{script}; report", shows_messages: true)
+  (output.cut_text("surviving:").1 else panic("it has a report")).words().count()
+}
+
+test "under a delayed release, twice the list or the index takes about twice the messages" {
+  (small, large) = each((dead_list(200), dead_list(400)), (dead_index(200), dead_index(400)))
+  expect 2 * words_of_collection(large) < 5 * words_of_collection(small)
+}
