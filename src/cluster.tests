@@ -1,6 +1,6 @@
 import random { Rng }
 import ./ledger { Ledger }
-import ./messages { Kind }
+import ./messages { Kind, Message }
 import ./model { Model }
 import ./network { Route }
 import ./probes
@@ -928,4 +928,87 @@ fn run_round_with_delays(seed: Int) {
 test "whichever ends of traces are delayed, a round's work is in proportion to the heaps" {
   set_time_limit(120s)
   for seed in 0..300 { run_round_with_delays(seed) }
+}
+
+// A dead graph in which a random pattern of a few objects is repeated. Its links lead within one
+// repeat, to and from the one before, and to and from the hubs that all the repeats share.
+fn dead_pattern(seed: Int, repeat_count: Int) -> Cluster {
+  var rng = random.new(seed), cluster = three_nodes()
+  homes = [a, b, c][..rng.between(2, 3)]
+  hubs = [b, a, homes[rng.below(homes.size)]].map(owner => cluster.create(owner))
+  owners = List.filled_by(rng.between(1, 3), _ => homes[rng.below(homes.size)])
+
+  // A link's ends are positions among the hubs, one repeat and the one before it, in that order.
+  // The first trace frees the first two hubs, which the repeats may hang from.
+  var links: List<(Int, Int)> = [(0, 0), (0, 1)]
+  for to in hubs.size..hubs.size + owners.size { links.push((rng.below(to), to)) }
+  end_count = hubs.size + 2 * owners.size
+  for _ in 0..rng.between(1, 6) {
+    links.push((rng.between(2, end_count - 1), rng.between(2, end_count - 1)))
+  }
+
+  var previous = owners.map(owner => cluster.create(owner))
+  for _ in 0..repeat_count {
+    repeat = owners.map(owner => cluster.create(owner))
+    ends = hubs + repeat + previous
+    for (from, to) in links { cluster.link_across(ends[from], ends[to]) }
+    previous = repeat
+  }
+
+  for object in cluster.allocated() { cluster.act(:drop(object, object.owner)) }
+  cluster.deliver_all()
+  cluster.records_traffic = true
+  cluster
+}
+
+// Each route of these kinds is delayed with that chance. Returns the ones that are.
+fn Cluster.delay_some(edit self, edit rng: Rng, kinds: [Kind], chance: F64) -> List<Route> {
+  var routes = List<Route>()
+  for kind in kinds {
+    for (from, to) in [(a, b), (b, a), (a, c), (c, a), (b, c), (c, b)] {
+      if rng.chance(chance) {
+        routes.push(Route { kind, from: from.machine(), to: to.machine() })
+      }
+    }
+  }
+
+  for route in routes { @apply(:delay(route)) }
+  routes
+}
+
+// One for the message, and one for each object or source that it names.
+fn weight(message: Message) -> Int {
+  1 + match message {
+    :probe(_, objects) | :free(_, objects) => objects.size
+    :recheck(_, versions) => versions.size
+    :answer(_, findings) => findings.sum(((_, finding)) => if finding is :unanchored(sighting) {
+      1 + sighting.sources.size
+    } else {
+      1
+    })
+    else => 0
+  }
+}
+
+// The entries of all the heaps, and the fields among them.
+fn Cluster.graph_size(self) -> Int {
+  @nodes.sum(node => node.heap.entries.values().sum(entry => 1 + entry.fields.size))
+}
+
+fn collect_with_delayed_releases(seed: Int) {
+  var cluster = dead_pattern(seed, 200), rng = random.new(seed + 1)
+  size = cluster.graph_size()
+  _ = cluster.delay_some(edit rng, [Kind.release], 0.5)
+  cluster.collect()
+  traffic = cluster.take_news()
+    .sum(news => if news is :message(envelope, _) { weight(envelope.message) } else { 0 })
+  expect traffic <= 20 * size
+
+  // No work is saved by leaving something that isn't waiting for a release.
+  expect Survivors.of(cluster).chains.all((_, chain) => chain.anchor is :awaited_release(_, _))
+}
+
+test "whichever releases are delayed, a collection's traffic is in proportion to the graph" {
+  set_time_limit(120s)
+  for seed in 0..1000 { collect_with_delayed_releases(seed) }
 }
