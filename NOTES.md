@@ -25,6 +25,7 @@
 - A fault strikes when its message comes up for delivery, and not when it's sent. A lost or delayed message counts toward `deliver 3`. A resumed message, or a duplicate's copy, goes to the back of the queue.
 - Each `lose` or `duplicate` is spent on one message, even if that's a duplicate's copy, or a silence, a crash or a burial would have lost it anyway. It goes by the nodes' names, so a message to or from a node's earlier life can spend it.
 - A trace counts a lost or delayed answer as a silent node, and a listed holder that has already let go as a changed reference. Silence after its last answer doesn't stop the freeing.
+- Whatever the graph, a delayed release leaves each round's work in proportion to the objects and links. Which garbage has to wait for such a release depends on the order of the traces.
 - Suspects that a collection traces together are all reported as found dead by the trace of the first, even if they have no link to it.
 - The verdicts of a collection's own traces are printed only with `--messages`. A survivor that a dead cycle keeps shows its last one.
 - The report lists freed objects in the order they went, and lost ones and survivors in the order they were made. Of several chains, it gives a shortest one from a program, or failing that from a message, a crashed node, a receipt, a release or a cycle, in that order. A chain from a dead cycle starts at an object on that cycle, and is a shortest one from that object.

@@ -8,10 +8,16 @@ pub fn Node.begin_round(edit self) {
   @settle()
 }
 
-// Begins the round's next trace, or else ends the round and returns false. The node's timer calls
-// this, when the survey or the last trace has had its time.
+// Brings the survey up to date or begins the round's next trace, or else ends the round and returns
+// false. The node's timer calls this, when the survey or the last trace has had its time.
 pub fn Node.continue_round(edit self) -> Bool {
   @give_up_traces()
+  if @survey is some(survey) and survey.has_unasked() {
+    @advance_survey()
+    @settle()
+    return true
+  }
+
   if @begin_joint_trace() { return true }
   while edit @survey is some(survey) and survey.next_suspect() is some((suspect, obstacle)) {
     if not @heap.entries.has(suspect) { continue }

@@ -3,6 +3,10 @@
 // Tracing each of them would cover the same live objects over and over. A survey probes each place
 // once, and marks whatever an obstacle leads to. It never frees anything, so if it's out of date,
 // the worst that it can do is to waste a trace, or to spare an object until the next round.
+//
+// The round's own traces can put it out of date. What they free lets go of other objects, and if
+// those releases don't arrive, every trace that comes to one stops there. So once a trace has met a
+// changed reference, the survey keeps up with what goes, by asking again where something may have.
 import ./ids { ObjectId, Place }
 import ./probes { Finding }
 import ./trace { Obstacle, Trace }
@@ -17,6 +21,10 @@ pub type Survey {
   unmarked: List<Obstacle> = [],  // Marking has to wait until all the targets are known.
   marks: Map<Place, Obstacle> = Map(),
   traced_count: Int = 0,  // the places that single traces have covered since the last joint one
+
+  is_keeping_up: Bool = false,
+  gone: Set<Place> = Set(),
+  source_counts: Map<Place, Int> = Map(),  // how many of each place's sources aren't in `gone`
 }
 
 pub fn Survey.new(number: Int, suspects: [ObjectId]) -> Survey {
@@ -36,7 +44,11 @@ pub fn Survey.note(edit self, place: Place, finding: Finding) {
   if not @unanswered.swap_remove(place) { return }
   match finding {
     :anchored => @add_obstacle(Obstacle { reason: :anchored, place })
+    :gone if @is_keeping_up => @note_gone(place)
     :gone => @add_obstacle(Obstacle { reason: :changed, place })
+    :unanchored(sighting) if @is_keeping_up => for source in sighting.sources {
+      if @gone.has(source) { @add_obstacle(Obstacle { reason: :changed, place: source }) }
+    }
     :unanchored(sighting) => for source in sighting.sources {
       @meet(source)
       @targets[source].push(place)
@@ -44,13 +56,42 @@ pub fn Survey.note(edit self, place: Place, finding: Finding) {
   }
 }
 
+// A place that has gone is an obstacle only if its owner still lists it, so the owner is asked. Any
+// other target stays until its last source goes, and asking sooner would list the rest each time.
+fn Survey.note_gone(edit self, place: Place) {
+  @gone.add(place)
+  for target in copy @targets[place] {
+    @source_counts[target] -= 1
+    if target.node != place.node or @source_counts[target] == 0 { @ask_again(target) }
+  }
+}
+
+fn Survey.ask_again(edit self, place: Place) {
+  if not @targets.has(place) or @marks.has(place) or @gone.has(place) { return }
+  if @unanswered.add(place) { @unasked.push(place) }
+}
+
+fn Survey.begin_keeping_up(edit self) {
+  @is_keeping_up = true
+  for _, targets in @targets {
+    for target in targets { @source_counts.increment(target) }
+  }
+
+  for place in @targets.keys() { @ask_again(place) }
+}
+
 fn Survey.add_obstacle(edit self, obstacle: Obstacle) { @unmarked.push(obstacle) }
 
 // Learns from one of the round's traces, once that has ended.
 pub fn Survey.note_end(edit self, tracing: Trace) {
   if not tracing.is_joint { @traced_count += tracing.sighted.size }
+  if @is_keeping_up and tracing.stage is :dead {
+    for place, _ in tracing.sighted { @ask_again(place) }
+  }
+
   :stopped(obstacle) = tracing.stage else return
   @add_obstacle(obstacle)
+  if obstacle.reason is :changed and not @is_keeping_up { @begin_keeping_up() }
   if not tracing.is_joint or obstacle.reason is not :silent { return }
 
   // The next joint trace has to leave that node out, or it would end the same way.
@@ -72,6 +113,8 @@ pub fn Survey.take_joint_suspects(edit self) -> List<ObjectId> {
     object
   })
 }
+
+pub fn Survey.has_unasked(self) -> Bool { not @unasked.is_empty() }
 
 // The places that haven't been probed yet, which the caller now has to probe.
 pub fn Survey.take_unasked(edit self) -> List<Place> {
