@@ -78,3 +78,41 @@ test "under a delayed release, twice the list or the index takes about twice the
   (small, large) = each((dead_list(200), dead_list(400)), (dead_index(200), dead_index(400)))
   expect 2 * words_of_collection(large) < 5 * words_of_collection(small)
 }
+
+// Each x at b points to itself and to a y at a, which points to the next x. A collection needs a
+// round for each x.
+fn dead_chain(size: Int) -> Text {
+  var script = "nodes a b; "
+  for n in 0..size {
+    script.add("new x{n} at b; new y{n} at a; link x{n} -> x{n}; ")
+    script.add(link_across("x{n}", "b", "y{n}", "a"))
+    if n > 0 { script.add(link_across("y{n - 1}", "a", "x{n}", "b")) }
+  }
+
+  for n in 0..size { script.add("drop x{n} at b; drop y{n} at a; ") }
+  "{script}deliver; delay recheck from a to b; delay answer from a to b"
+}
+
+test "a chain of dead cycles goes one cycle at a time, when only local traces can finish" {
+  expect printed(dead_chain(3)) == """
+    freed: 6
+      x0@b: found dead by the trace of x0
+      y0@a: no references left
+      x1@b: found dead by the trace of x1
+      y1@a: no references left
+      x2@b: found dead by the trace of x2
+      y2@a: no references left
+    surviving: 0
+
+    """
+}
+
+fn words_held_back(script: Str) -> Int {
+  printed(script, shows_messages: true)
+    .lines()
+    .sum(line => if line.ends_with("(delayed)") { line.words().count() } else { 0 })
+}
+
+test "twice the chain of dead cycles leaves the network holding about twice as much" {
+  expect 2 * words_held_back(dead_chain(100)) < 5 * words_held_back(dead_chain(50))
+}
