@@ -205,13 +205,11 @@ fn World.forget_doomed(edit self) {
 
 fn World.repair(edit self, repair: Fault) {
   @cluster.apply(repair)
-  @delayed.retain(
-    held => repair != :resume(Route {
-      kind: held.message.kind(),
-      from: held.from.machine(),
-      to: held.to.machine(),
-    })
-  )
+  @delayed.retain(held => repair != :resume(route_of(held)))
+}
+
+fn route_of(envelope: Envelope) -> Route {
+  Route { kind: envelope.message.kind(), from: envelope.from.machine(), to: envelope.to.machine() }
 }
 
 fn World.deliver(edit self, envelope: Envelope) {
@@ -1011,4 +1009,78 @@ fn collect_with_delayed_releases(seed: Int) {
 test "whichever releases are delayed, a collection's traffic is in proportion to the graph" {
   set_time_limit(120s)
   for seed in 0..1000 { collect_with_delayed_releases(seed) }
+}
+
+// The messages that have come up since the last call, and met this fate.
+fn Cluster.take_messages(edit self, wanted: Fate) -> List<Envelope> {
+  @take_news().filter_map(news => if news is :message(envelope, fate) and fate == wanted {
+    envelope
+  } else {
+    none
+  })
+}
+
+// The network holds little for a graph of this size, and all of it comes up when it's resumed.
+fn Cluster.check_backlog(edit self, routes: [Route], size: Int) {
+  held = @take_messages(:delayed)
+  expect held.sum(envelope => weight(envelope.message)) <= 10 * size
+
+  for route in routes { @apply(:resume(route)) }
+  for _ in held { expect @step() }
+  expect @take_messages(:delivered)
+    == routes.flat_map(route => held.filter(envelope => route_of(envelope) == route))
+}
+
+fn collect_again_and_again(seed: Int) {
+  var cluster = dead_pattern(seed, 20), rng = random.new(seed + 1)
+  loose = List.filled_by(30, index => cluster.create(NodeId(index % 3)))
+  size = cluster.graph_size()
+  routes = cluster.delay_some(edit rng, Kind.all, 0.15)
+
+  // These leave references, registrations and releases unanswered.
+  for object in loose {
+    cluster.hand_over(object, object.owner, NodeId((Int(object.owner) + rng.between(1, 2)) % 3))
+  }
+
+  cluster.deliver_all()
+  for node in copy cluster.nodes {
+    for (at, object) in holds_of(node) { cluster.act(:drop(object, at)) }
+  }
+
+  for _ in 0..50 { cluster.collect() }
+  cluster.check_backlog(routes, size)
+}
+
+test "whatever is delayed, and however many rounds there are, the network holds little" {
+  set_time_limit(120s)
+  for seed in 0..200 { collect_again_and_again(seed) }
+}
+
+test "nor does it hold a ring again for each verdict that names it" {
+  // Only a can trace the ring, and its verdicts never get there.
+  var cluster = three_nodes()
+  ring = List.filled_by(100, index => cluster.create([b, c][index % 2]))
+  tails = List.filled_by(100, _ => cluster.create(a))
+  for index, object in ring {
+    cluster.link_across(object, ring[(index + 1) % ring.size])
+    cluster.link_across(object, tails[index])
+  }
+
+  for object in ring { cluster.act(:drop(object, object.owner)) }
+  cluster.deliver_all()
+  cluster.records_traffic = true
+  size = cluster.graph_size()
+  routes = [(Kind.recheck, b, c), (Kind.recheck, c, b), (Kind.free, a, b), (Kind.free, a, c)].map(
+    ((kind, from, to)) => Route { kind, from: from.machine(), to: to.machine() }
+  )
+  for route in routes { cluster.apply(:delay(route)) }
+  for tail in tails {
+    cluster.act(:drop(tail, a))
+    cluster.collect()
+    expect cluster.freed.has(tail)
+  }
+
+  cluster.check_backlog(routes, size)
+  cluster.collect()
+  expect cluster.allocated() == []
 }
