@@ -23,6 +23,7 @@
 - A lookup of an object that the program doesn't hold counts as a changed reference for a trace that has seen it. The verdict comes with the trace's later answers, and not at the lookup.
 - A trace can still reach a verdict while each confirmation that it lacks, or a recheck that would get one, is queued or delayed, even if a fault is waiting for it. An object that a verdict has named can never be looked up, even if its `free` was lost.
 - A fault strikes when its message comes up for delivery, and not when it's sent. A lost or delayed message counts toward `deliver 3`. A resumed message, or a duplicate's copy, goes to the back of the queue.
+- A delayed message always comes up when it's resumed. But a collection sends nothing that's stuck already: no probe or recheck to a node while an earlier one or its reply is delayed, no other request while the same one or its reply is, and no `free` if delayed ones name most of its objects. What isn't sent isn't printed, and spends no `lose` or `duplicate`. `timeout` and `trace` always send theirs.
 - Each `lose` or `duplicate` is spent on one message, even if that's a duplicate's copy, or a silence, a crash or a burial would have lost it anyway. It goes by the nodes' names, so a message to or from a node's earlier life can spend it.
 - A trace counts a lost or delayed answer as a silent node, and a listed holder that has already let go as a changed reference. Silence after its last answer doesn't stop the freeing.
 - Whatever the graph, a delayed release leaves each round's work in proportion to the objects and links. Which garbage has to wait for such a release depends on the order of the traces.

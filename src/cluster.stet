@@ -34,6 +34,7 @@ pub type Cluster {
   news: List<News> = [],
   records_traffic: Bool,  // and with it the verdicts of rounds, which are otherwise no news
   is_in_round: Bool = false,
+  skips_repeats: Bool = false,
 }
 
 pub fn Cluster.new(records_traffic: Bool = false) -> Cluster { Cluster { records_traffic } }
@@ -214,9 +215,13 @@ pub fn Cluster.collect(edit self) {
   loop {
     before = @progress()
     @deliver_all()
+
+    // The script's own messages have had their turn, and the rest are the collection's.
+    @skips_repeats = true
     @time_out()
     @deliver_all()
     for id in @node_ids() { @run_round(id) }
+    @skips_repeats = false
     if @progress() == before { return }
   }
 }
@@ -244,7 +249,7 @@ fn Cluster.run<E>(edit self, id: NodeId, work: fn(edit Node) fails E) {
   var output = node.take_output()
   for envelope in take output.envelopes {
     @verdicts.note(envelope)
-    @network.post(envelope)
+    if not (@skips_repeats and @network.backlog.is_repeat(envelope)) { @network.post(envelope) }
   }
 
   for event in output.events {

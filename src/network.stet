@@ -1,5 +1,6 @@
 // The simulated network. Messages come up in the order they were sent, and a fault strikes when its
 // message comes up, so a fault can be ordered before the message exists.
+import ./backlog { Backlog }
 import ./ids { Machine, NodeId, ObjectId }
 import ./messages { Envelope, Kind, Message }
 
@@ -22,6 +23,7 @@ pub type Network {
   pub readonly crashed: Set<NodeId> = Set(),  // Every message to one of these is lost.
   buried: Set<NodeId> = Set(),                // So is every message from one of these.
   delayed: Map<Route, List<Envelope>> = Map(),
+  pub readonly backlog: Backlog = Backlog.new(),  // the requests and replies among those
   to_lose: Map<Route, Int> = Map(),
   to_duplicate: Map<Route, Int> = Map(),
   pub readonly single_losses: Int = 0,  // how many messages were lost to `lose` alone
@@ -37,7 +39,10 @@ pub fn Network.apply(edit self, fault: Fault) {
     :wake(machine) => @silent.swap_remove(machine)
     :delay(route) => if not @delayed.has(route) { @delayed[route] = [] }
     :resume(route) => if @delayed.swap_remove(route) is some(held) {
-      for envelope in take held { @post(envelope) }
+      for envelope in take held {
+        @backlog.remove(envelope)
+        @post(envelope)
+      }
     }
     :lose(route) => @to_lose.increment(route)
     :duplicate(route) => @to_duplicate.increment(route)
@@ -111,6 +116,7 @@ pub fn Network.next(edit self) -> (Envelope, Fate)? {
 
   edit held = @delayed.get(route) else return (envelope, :delivered)
   held.push(envelope)
+  @backlog.add(envelope)
   (envelope, :delayed)
 }
 
