@@ -1020,10 +1020,12 @@ fn Cluster.take_messages(edit self, wanted: Fate) -> List<Envelope> {
   })
 }
 
-// The network holds little for a graph of this size, and all of it comes up when it's resumed.
+// The rounds have left little for a graph of this size, and what's delayed comes up when it's
+// resumed.
 fn Cluster.check_backlog(edit self, routes: [Route], size: Int) {
   held = @take_messages(:delayed)
   expect held.sum(envelope => weight(envelope.message)) <= 10 * size
+  expect @verdicts.newly_named.size + @verdicts.new_confirmations.size <= size
 
   for route in routes { @apply(:resume(route)) }
   for _ in held { expect @step() }

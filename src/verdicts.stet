@@ -15,7 +15,7 @@ pub type TooLate =
   | named      // by a verdict, which its owner has yet to hear
   | confirmed  // by its owner, for a trace that can still reach a verdict
 
-data TraceId { tracer: NodeId, number: Int }
+pub data TraceId { tracer: NodeId, number: Int }
 
 pub type Verdicts {
   named: Set<ObjectId> = Set(),
@@ -23,8 +23,8 @@ pub type Verdicts {
   stopped: Set<TraceId> = Set(),                    // those that are known never to reach a verdict
 
   // These are only filed at a lookup, so that a script with none doesn't pay for that.
-  newly_named: List<ObjectId> = [],
-  new_confirmations: List<(NodeId, TraceId)> = [],
+  pub readonly newly_named: List<ObjectId> = [],
+  pub readonly new_confirmations: List<(NodeId, TraceId)> = [],
 }
 
 pub fn Verdicts.new() -> Verdicts { Verdicts {} }
