@@ -222,6 +222,9 @@ pub fn Cluster.collect(edit self) {
     @deliver_all()
     for id in @node_ids() { @run_round(id) }
     @skips_repeats = false
+
+    // Only a fault can have each round confirm or name the same objects again.
+    if @network.has_had_fault { @verdicts.file(@nodes) }
     if @progress() == before { return }
   }
 }

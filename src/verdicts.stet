@@ -22,7 +22,7 @@ pub type Verdicts {
   confirmed: Map<ObjectId, List<TraceId>> = Map(),  // by the object's owner
   stopped: Set<TraceId> = Set(),                    // those that are known never to reach a verdict
 
-  // These are only filed at a lookup, so that a script with none doesn't pay for that.
+  // These are filed only when they have to be, so that most scripts don't pay for that.
   pub readonly newly_named: List<ObjectId> = [],
   pub readonly new_confirmations: List<(NodeId, TraceId)> = [],
 }
@@ -41,9 +41,8 @@ pub fn Verdicts.note(edit self, envelope: Envelope) {
 
 // Unless this fails, the object has to be looked up next.
 pub fn Verdicts.allow_lookup(edit self, object: ObjectId, nodes: [Node], network: Network) {
-  @named.extend(replace(edit @newly_named, []))
+  @file(nodes)
   if @named.has(object) { fail TooLate.named }
-  @file_confirmations(nodes)
   traces = @confirmed.get(object) else return
   if traces.any(id => not @stopped.has(id) and can_reach_verdict(id, object, nodes, network)) {
     fail TooLate.confirmed
@@ -53,7 +52,9 @@ pub fn Verdicts.allow_lookup(edit self, object: ObjectId, nodes: [Node], network
   @confirmed.swap_remove(object)
 }
 
-fn Verdicts.file_confirmations(edit self, nodes: [Node]) {
+// This keeps each name once, and no confirmation for a trace that has ended.
+pub fn Verdicts.file(edit self, nodes: [Node]) {
+  @named.extend(replace(edit @newly_named, []))
   for (node, id) in replace(edit @new_confirmations, []) {
     tracing = open_trace(id, nodes) else continue
     for place, _ in tracing.sighted {
