@@ -210,23 +210,22 @@ pub fn Cluster.time_out(edit self) {
   }
 }
 
-// Goes on until nothing more can be freed while the network stays as it is.
-pub fn Cluster.collect(edit self) {
-  loop {
-    before = @progress()
-    @deliver_all()
+// Gives every node a round. Returns false if nothing more can be freed while the network stays as
+// it is, and a collection calls this until then.
+pub fn Cluster.collect_some(edit self) -> Bool {
+  before = @progress()
+  @deliver_all()
 
-    // The script's own messages have had their turn, and the rest are the collection's.
-    @skips_repeats = true
-    @time_out()
-    @deliver_all()
-    for id in @node_ids() { @run_round(id) }
-    @skips_repeats = false
+  // The script's own messages have had their turn, and the rest are the collection's.
+  @skips_repeats = true
+  @time_out()
+  @deliver_all()
+  for id in @node_ids() { @run_round(id) }
+  @skips_repeats = false
 
-    // Only a fault can have each round confirm or name the same objects again.
-    if @network.has_had_fault { @verdicts.file(@nodes) }
-    if @progress() == before { return }
-  }
+  // Only a fault can have each round confirm or name the same objects again.
+  if @network.has_had_fault { @verdicts.file(@nodes) }
+  @progress() != before
 }
 
 // Has a node survey its suspects, and trace those that look dead, one at a time.

@@ -17,6 +17,10 @@ fn three_nodes() -> Cluster {
   cluster
 }
 
+fn Cluster.collect(edit self) {
+  while @collect_some() {}
+}
+
 // Sends a reference, and drops it while it's still in transit.
 fn Cluster.hand_over(edit self, object: ObjectId, from: NodeId, to: NodeId) {
   @act(:send(object, from, to))

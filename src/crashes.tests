@@ -1,18 +1,17 @@
 // Whole scripts in which nodes crash.
-import ./session
+import ./outcomes { Outcome, run }
+import ./session { Stop }
 
 // Runs a script that has "; " between its lines, and must be free of mistakes.
 fn printed(script: Str) -> Text {
-  outcome = session.run(script.replace("; ", "\n"))
+  outcome = run(script.replace("; ", "\n"))
   expect outcome.stop is none
   outcome.output
 }
 
 fn first_line(script: Str) -> Text { printed(script).lines()[0] }
 
-fn mistake_in(script: Str) -> Text {
-  session.run(script.replace("; ", "\n")).stop?.message else "none"
-}
+fn mistake_in(script: Str) -> Text { run(script.replace("; ", "\n")).stop?.message else "none" }
 
 // Only the program at b holds x@a.
 const lent = "nodes a b c d; new x at a; send x from a to b; deliver; drop x at a"
@@ -244,7 +243,7 @@ test "an inquiry is repeated until it's answered" {
 
 test "an inquiry's messages are shown, and only a node that keeps something sends one" {
   script = "{lent}; crash b; bury b; bury b".replace("; ", "\n")
-  expect session.run(script, shows_messages: true).output.ends_with("""
+  expect run(script, shows_messages: true).output.ends_with("""
     b to a: receipt #0
     a to c: inquire #1
     a to d: inquire #1
@@ -265,9 +264,9 @@ test "only a node that's down can be buried" {
     nodes a b; new x at a; send x from a to b; deliver; drop x at a
     silence b; collect; why x; bury b
     """
-  expect session.run(script.replace("; ", "\n")) == session.Outcome {
+  expect run(script.replace("; ", "\n")) == Outcome {
     output: "x@a survives: program at b -> x@a\n",
-    stop: session.Stop { line_number: 9, message: "b is running" },
+    stop: Stop { line_number: 9, message: "b is running" },
   }
 }
 
@@ -294,7 +293,7 @@ test "a restarted node can use a reference to what it lost, but not the object i
     link v -> y; drop y at b; drop v at b; collect; report
     send v from a to b; deliver; load v -> y; link y -> v
     """
-  expect session.run(script.replace("; ", "\n")) == session.Outcome {
+  expect run(script.replace("; ", "\n")) == Outcome {
     output: """
       freed: 0
       lost: 1
@@ -303,7 +302,7 @@ test "a restarted node can use a reference to what it lost, but not the object i
         v@b: program at a -> v@b
 
       """,
-    stop: session.Stop { line_number: 20, message: "y was lost" },
+    stop: Stop { line_number: 20, message: "y was lost" },
   }
 }
 

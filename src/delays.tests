@@ -1,9 +1,9 @@
 // Whole scripts in which dead objects are collected under a delay.
-import ./session
+import ./outcomes { run }
 
 // The script must be free of mistakes.
 fn printed(script: Str, shows_messages: Bool = false) -> Text {
-  outcome = session.run(script.replace("; ", "\n"), shows_messages)
+  outcome = run(script.replace("; ", "\n"), shows_messages)
   expect outcome.stop is none
   outcome.output
 }

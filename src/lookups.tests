@@ -1,9 +1,10 @@
 // Whole scripts in which programs look up their objects.
-import ./session { Outcome, Stop }
+import ./outcomes { Outcome }
+import ./session { Stop }
 
 // Runs a script that has "; " between its lines.
 fn run(script: Str, shows_messages: Bool = false) -> Outcome {
-  session.run(script.replace("; ", "\n"), shows_messages)
+  outcomes.run(script.replace("; ", "\n"), shows_messages)
 }
 
 // The script must be free of mistakes.

@@ -18,11 +18,11 @@ fn read_script(file: cli.File?) -> List<u8> { io.reader_or_stdin(file?.path()).r
 fn main() -> u8 {
   options = cli.read<Options>("remote-gc") catch e { return cli.report(e) }
   source = read_script(options.script) catch e { return io.report(2, "remote-gc: {e}") }
-  outcome = session.run(source, options.messages)
-  io.with_stdout(add => add(outcome.output)) catch e {
+  var stopped: session.Stop? = none
+  io.with_stdout(add => { stopped = session.play(source, options.messages, add) }) catch e {
     return io.report(3, "remote-gc: the output is incomplete: {e}")
   }
 
-  stop = outcome.stop else return 0
+  stop = stopped else return 0
   io.report(1, "remote-gc: line {stop.line_number}: {system.unquoted_line(stop.message)}")
 }

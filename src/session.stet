@@ -1,4 +1,5 @@
 // Runs a script on a cluster.
+import io
 import ./cluster { Action, Cluster, Misuse }
 import ./ids { ObjectId }
 import ./names { Names }
@@ -7,35 +8,31 @@ import ./report
 import ./script { Command, Mistake }
 import ./verdicts { TooLate }
 
-// A script stops at its first mistake, and what it had printed by then is kept.
-pub data Outcome { output: Text, stop: Stop? = none }
+// A script stops at its first mistake.
 pub data Stop { line_number: Int, message: Text }
 
-type Session { cluster: Cluster, names: Names = Names.new(), output: Text = "" }
+type Session { cluster: Cluster, names: Names = Names.new() }
 
-// Every script ends with a collection and a report.
-pub fn run(source: [u8], shows_messages: Bool = false) -> Outcome {
+// Every script ends with a collection and a report. It prints as it goes, since the output can be
+// far larger than the script.
+pub fn play(source: [u8], shows_messages: Bool, print: fn([u8]) fails io.Error) -> Stop? {
   var session = Session { cluster: Cluster.new(records_traffic: shows_messages) }
   var line_number = 0
   for line in (source.strip_prefix("\u{feff}") else source).split('\n') {
     line_number += 1
-    session.run_line(line) catch mistake {
-      return Outcome {
-        output: session.output,
-        stop: Stop { line_number, message: mistake.message },
-      }
+    session.run_line(line, print) catch Mistake(mistake) {
+      return Stop { line_number, message: mistake.message }
     }
   }
 
-  session.cluster.collect()
-  session.print_progress()
-  session.print_report()
-  Outcome { output: session.output }
+  session.collect(print)
+  session.print_report(print)
+  none
 }
 
-fn Session.run_line(edit self, line: [u8]) {
+fn Session.run_line(edit self, line: [u8], print: fn([u8]) fails io.Error) {
   command = script.parse(line, @names) else return
-  @obey(command) catch Misuse(misuse) {
+  @obey(command, print) catch Misuse(misuse) {
     message = match misuse {
       :down(node) => "{@names.node(node)} is down"
       :running(node) => "{@names.node(node)} is running"
@@ -45,10 +42,10 @@ fn Session.run_line(edit self, line: [u8]) {
     fail Mistake { message }
   }
 
-  @print_progress()
+  @print_progress(print)
 }
 
-fn Session.obey(edit self, command: Command) {
+fn Session.obey(edit self, command: Command, print: fn([u8]) fails io.Error) {
   match command {
     :add_nodes(names) => for name in names { @names.add_node(name, @cluster.add_node()) }
     :create(name, at) => @names.add_object(name, @cluster.create(at))
@@ -64,9 +61,9 @@ fn Session.obey(edit self, command: Command) {
     :look_up(object) => @look_up(object)
     :begin_trace(suspect) => @begin_trace(suspect)
     :time_out => @cluster.time_out()
-    :collect => @cluster.collect()
-    :report => @print_report()
-    :explain(object) => @output.add(report.explanation(@cluster, object, @names))
+    :collect => @collect(print)
+    :report => @print_report(print)
+    :explain(object) => print(report.explanation(@cluster, object, @names))
   }
 }
 
@@ -108,8 +105,18 @@ fn Session.check_not_freed(self, object: ObjectId) {
   }
 }
 
-fn Session.print_progress(edit self) {
-  for news in @cluster.take_news() { @output.add(report.news_line(news, @names)) }
+fn Session.collect(edit self, print: fn([u8]) fails io.Error) {
+  var has_more = true
+  while has_more {
+    has_more = @cluster.collect_some()
+    @print_progress(print)
+  }
 }
 
-fn Session.print_report(edit self) { @output.add(report.summary(@cluster, @names)) }
+fn Session.print_progress(edit self, print: fn([u8]) fails io.Error) {
+  for news in @cluster.take_news() { print(report.news_line(news, @names)) }
+}
+
+fn Session.print_report(self, print: fn([u8]) fails io.Error) {
+  print(report.summary(@cluster, @names))
+}

@@ -1,3 +1,5 @@
+import ./outcomes { run }
+
 // x@a and y@b refer to each other, and only the program at b holds one of them, y.
 const cycle = """
   nodes a b c
