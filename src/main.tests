@@ -56,3 +56,23 @@ test "a script that can't be read exits with 2" with scenarios {
       == CommandResult { exit_code: 2, stderr: "remote-gc: \"gone\": no such file or folder\n" }
   })
 }
+
+test "a CR alone ends a line, and so a comment" with scenarios {
+  with_tool(() => {
+    script = "# x goes to b, and y is let go\rnodes a b\rnew x at a\rnew y at a\rsend x from a to b # b will hold it\rdrop x at a\rdrop y at a\r"
+    expect run_command("", input: script) == CommandResult {
+      stdout: "freed: 1\n  y@a: no references left\nsurviving: 1\n  x@a: program at b -> x@a\n",
+    }
+  })
+}
+
+test "LF, CR and CR LF each count once in a mistake's line number" with scenarios {
+  with_tool(() => {
+    script = "nodes a\r\nnew x at a\rwhy x\n\r# a comment\r\r\ndrop y at a\n"
+    expect run_command("", input: script) == CommandResult {
+      exit_code: 1,
+      stdout: "x@a survives: program at a -> x@a\n",
+      stderr: "remote-gc: line 7: unknown object 'y'\n",
+    }
+  })
+}
