@@ -1,4 +1,4 @@
-import ./outcomes { run }
+import ./outcomes { Outcome, run }
 
 // x@a and y@b refer to each other, and only the program at b holds one of them, y.
 const cycle = """
@@ -243,4 +243,39 @@ test "a loss that's ordered for a message that a silence takes doesn't strike a 
     drop x at b
     """
   expect run(script).stop == none
+}
+
+table Line | text: Str {
+  blank    | ""
+  comment  | "# why x"
+  command  | "why x"
+  remarked | "why x # and not this"
+  mistake  | "why"
+}
+
+table LineEnd | text: Str {
+  lf          | "\n"
+  cr          | "\r"
+  cr_lf       | "\r\n"
+}
+
+test "however its lines end, each of a script's lines is run and counted" (
+  lines: List<(LineEnd, Line)>,
+) {
+  var script = "nodes a\nnew x at a", printed = "", stop: Stop? = none
+  for index, (end, line) in lines {
+    if script.ends_with("\r") and end is :lf { script.add(" ") }  // or they'd be one line end
+    script.add("{end.text}{line.text}")
+    if stop is not none { continue }
+    if line is :command | :remarked { printed.add("x@a survives: program at a -> x@a\n") }
+    if line is :mistake {
+      stop = Stop { line_number: index + 3, message: "expected 'why OBJECT'" }
+    }
+  }
+
+  if stop is none {
+    printed.add("freed: 0\nsurviving: 1\n  x@a: program at a -> x@a\n")
+  }
+
+  expect run(script) == Outcome { output: printed, stop }
 }
