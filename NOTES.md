@@ -17,7 +17,6 @@
 ## Other rules
 - A program holds an object or it doesn't. If it's given the same reference twice, one `drop` lets go. Likewise, an object has at most one field for another.
 - A name is any word with no `#` or control character. It can't be used again, even after its object is freed, but a node and an object may share one.
-- A line ends with LF or CR LF. A CR alone counts as a space.
 - A node can't send to itself, and a freed object can't be traced.
 - A script stops at its first mistake, with no final report. What it had printed is kept.
 - A lookup of an object that the program doesn't hold counts as a changed reference for a trace that has seen it. The verdict comes with the trace's later answers, and not at the lookup.

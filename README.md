@@ -14,7 +14,7 @@ Collects garbage among simulated nodes that hold references to each other's obje
 `x@a` is the object x, which node a owns. With no file, the script comes from standard input, and `--messages` prints all the traffic. The exit code is 1 for a mistake in the script, 2 for a bad option or an unreadable file, and 3 for lost output. A closed pipe, as with `| head`, ends it quietly with 141. examples/ also has a late release, a silent node, a crash and a lookup.
 
 ## Scripts
-Each line is a command, and `#` starts a comment. Every script ends with an implied `collect` and `report`.
+Each line is a command, and `#` starts a comment. A line ends with LF, CR LF or CR, and a script may mix them. Every script ends with an implied `collect` and `report`.
 
 | Command | What happens |
 |-|-|

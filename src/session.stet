@@ -18,10 +18,14 @@ type Session { cluster: Cluster, names: Names = Names.new() }
 pub fn play(source: [u8], shows_messages: Bool, print: fn([u8]) fails io.Error) -> Stop? {
   var session = Session { cluster: Cluster.new(records_traffic: shows_messages) }
   var line_number = 0
-  for line in (source.strip_prefix("\u{feff}") else source).split('\n') {
-    line_number += 1
-    session.run_line(line, print) catch Mistake(mistake) {
-      return Stop { line_number, message: mistake.message }
+
+  // A line ends with LF, CR LF or CR.
+  for part in (source.strip_prefix("\u{feff}") else source).split('\n') {
+    for line in (part.strip_suffix("\r") else part).split('\r') {
+      line_number += 1
+      session.run_line(line, print) catch Mistake(mistake) {
+        return Stop { line_number, message: mistake.message }
+      }
     }
   }
 
