@@ -62,7 +62,7 @@ The time can still grow with the square of a script's size in these cases:
 - **Many rounds.** Each surveys everything again. A collection may need one for each `lose`, or while messages are delayed, one for each cycle in a chain of dead cycles.
 - **Many burials.** At each, every node looks through its whole memory.
 - **Many lookups amid many stuck traces.** For each open trace that the owner has confirmed, one lookup may search all the messages that are under way.
-- **Many `why` lines.** Each works out every survivor's chain.
+- **Many `why` lines with other commands between them.** Those that follow each other cost about one report together, and any other command starts that again.
 
 src/node.stet and its parts have these rules, and src/cluster.stet joins nodes to the network.
 

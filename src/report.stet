@@ -41,14 +41,21 @@ pub fn summary(cluster: Cluster, names: Names) -> Text {
   text
 }
 
-// One object's line, with its whole chain.
-pub fn explanation(cluster: Cluster, object: ObjectId, names: Names) -> Text {
+// One object's line, with its whole chain. If that needs the survivors, they're left in `known`,
+// which is good for the next call unless the cluster changes.
+pub fn explanation(
+  cluster: Cluster,
+  edit known: Survivors?,
+  object: ObjectId,
+  names: Names,
+) -> Text {
   if cluster.freed.get(object) is some(cause) {
     return "{names.label(object)} was freed: {cause_text(cause, names)}\n"
   }
 
-  survivors = Survivors.of(cluster)
+  survivors = known.take() else Survivors.of(cluster)
   chain = chain_text(cluster, survivors, object, Int.max_value(), names)
+  known = survivors
   fate = if cluster.lost.has(object) { "was lost" } else { "survives" }
   "{names.label(object)} {fate}: {chain}\n"
 }

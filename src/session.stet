@@ -6,12 +6,17 @@ import ./names { Names }
 import ./node { Refusal }
 import ./report
 import ./script { Command, Mistake }
+import ./survivors { Survivors }
 import ./verdicts { TooLate }
 
 // A script stops at its first mistake.
 pub data Stop { line_number: Int, message: Text }
 
-type Session { cluster: Cluster, names: Names = Names.new() }
+type Session {
+  cluster: Cluster,
+  names: Names = Names.new(),
+  survivors: Survivors? = none,  // shared by `why` lines that follow each other
+}
 
 // Every script ends with a collection and a report. It prints as it goes, since the output can be
 // far larger than the script.
@@ -50,6 +55,7 @@ fn Session.run_line(edit self, line: [u8], print: fn([u8]) fails io.Error) {
 }
 
 fn Session.obey(edit self, command: Command, print: fn([u8]) fails io.Error) {
+  if command is not :explain(_) { @survivors = none }
   match command {
     :add_nodes(names) => for name in names { @names.add_node(name, @cluster.add_node()) }
     :create(name, at) => @names.add_object(name, @cluster.create(at))
@@ -67,7 +73,7 @@ fn Session.obey(edit self, command: Command, print: fn([u8]) fails io.Error) {
     :time_out => @cluster.time_out()
     :collect => @collect(print)
     :report => @print_report(print)
-    :explain(object) => print(report.explanation(@cluster, object, @names))
+    :explain(object) => print(report.explanation(@cluster, edit @survivors, object, @names))
   }
 }
 

@@ -279,3 +279,58 @@ test "however its lines end, each of a script's lines is run and counted" (
 
   expect run(script) == Outcome { output: printed, stop }
 }
+
+test "each why tells how things stand at its own line" {
+  script = """
+    nodes a b; new x at a; new y at a; link x -> y; why y; why x; drop y at a; why y
+    send x from a to b; drop x at a; why y; deliver; why y; lookup y; why y; drop y at a; why y
+    crash b; why y; why x; bury b
+    """
+  expect run(script.replace("; ", "\n")) == Outcome {
+    output: """
+      y@a survives: program at a -> y@a
+      x@a survives: program at a -> x@a
+      y@a survives: program at a -> x@a -> y@a
+      y@a survives: message from a to b -> x@a -> y@a
+      y@a survives: program at b -> x@a -> y@a
+      y@a survives: program at a -> y@a
+      y@a survives: program at b -> x@a -> y@a
+      y@a survives: kept for crashed b -> x@a -> y@a
+      x@a survives: kept for crashed b -> x@a
+      freed: 2
+        x@a: no references left
+        y@a: no references left
+      surviving: 0
+
+      """,
+  }
+}
+
+const moves: List<Text> = [
+  "drop y at b", "drop y at c", "drop x at a", "send y from b to c", "lookup x", "load y -> x",
+  "unlink y -> x", "deliver 1", "deliver", "trace x", "timeout", "collect", "silence b", "wake b",
+  "crash c", "crash b", "bury b", "restart c",
+]
+
+fn answers_in(script: Str) -> List<Text> {
+  run(script).output
+    .lines()
+    .filter_map(line => if line.starts_with("x@") or line.starts_with("y@") {
+      "{line}"
+    } else {
+      none
+    })
+}
+
+test "a why says the same whatever was asked before it" (picks: List<u8>) {
+  var quiet = cycle + "\n", asking = copy quiet, expected = List<Text>()
+  for pick in picks {
+    move = moves[Int(pick) % moves.size]
+    if run(quiet + move).stop is not none { continue }
+    quiet.add("{move}\n")
+    asking.add("{move}\nwhy x\nwhy y\n")
+    for name in ["x", "y"] { expected.append(answers_in("{quiet}why {name}")) }
+  }
+
+  expect answers_in(asking) == expected
+}
