@@ -45,7 +45,7 @@ A name keeps nothing alive, and `lookup` of a freed object is a mistake. So is o
 - `y may be freed by a trace that b has confirmed`, while that trace can still reach its verdict. After a `timeout` it can't.
 - `y is being freed by a trace`, once the verdict has been reached, though b hasn't heard it and the report still lists y as surviving.
 
-The simulation decides these two from all the nodes and the network (src/verdicts.stet). They aren't rules that a node could follow alone: see NOTES.md.
+The simulation decides these two from all the nodes and the network (src/verdicts.stet). They aren't rules that a node could follow alone, since a lookup sends no message.
 
 A survivor's chain starts with `program at a` or `message from a to b` if it can be reached. Garbage that the nodes can't free yet starts with `kept for crashed b`, `a awaits a receipt from b`, `a awaits a release from b` or `dead cycle`. A report shows the last eight objects of a chain. If any objects are lost, it lists them before the survivors, each with its chain from a program or a message, or else as `out of reach`.
 
@@ -55,11 +55,16 @@ A survivor's chain starts with `program at a` or `message from a to b` if it can
 - **Tracing.** An owner suspects any object that its own program can't reach locally. It sends a **probe** to each holder, and the **answer** says whether the object is in use there, or else what leads to it. If nothing turns out to be in use, a **recheck** asks each node whether those references are as they were, and it replies **confirm** or **changed**. Only when all have confirmed does **free** go to the owners. A lookup counts as a change, and the node that began the trace checks for its own lookups once more before the verdict.
 - **Burying.** A dead node may have passed a reference to a holder that isn't listed yet. So a node that keeps anything for a buried one first sends **inquire** to every unburied node. Each answers **cleared** once no reference that it got from a buried node is waiting for its registration. When all have answered, the node *writes off* the buried ones: it unlists them, and stops protecting what it sent them. Both messages have the number of burials so far, and another burial starts the inquiry again. So this waits for a node that's silent, or down and unburied, though other garbage doesn't. A reference to a buried node's object isn't registered or released.
 
-In a collection, a node first surveys all its suspects with one set of probes, and traces only those that look dead. If one of those meets a reference whose release hasn't arrived, the node probes again wherever its traces may have freed something, so that no more of them are wasted that way. If other faults make the traces repeat each other's work, it traces the rest together. A collection doesn't send a request again while a delay is holding that request or its reply, so its rounds don't pile up messages. The simulation decides that (src/backlog.stet), since a node can't tell a delay from a loss. A ring of a million objects on five nodes takes about 9 s and 1.7 GB. A script that buries the holder of 100,000 objects takes about half a second.
+In a collection, a node first surveys all its suspects with one set of probes, and traces only those that look dead. If one of those meets a reference whose release hasn't arrived, the node probes again wherever its traces may have freed something, so that no more of them are wasted that way. If other faults make the traces repeat each other's work, it traces the rest together.
+
+A collection doesn't send a request again while a delay is holding that request or its reply, so its rounds don't pile up messages. The simulation decides that (src/backlog.stet), since a node can't tell a delay from a loss. Whatever was delayed comes up when it's resumed.
+
+A ring of a million objects on five nodes takes about 9 s and 1.7 GB. A dead list or index of 100,000 objects takes about a second under a delayed release. A script that buries the holder of 100,000 objects takes about half a second.
 
 The time can still grow with the square of a script's size in these cases:
-- **Many nodes.** Each makes its own survey. A live object that has links to and from 2,000 nodes takes about 10 s.
-- **Many rounds.** Each surveys everything again. A collection may need one for each `lose`, or while messages are delayed, one for each cycle in a chain of dead cycles.
+- **Many nodes.** Each makes its own survey. A live object that has links to and from 2,000 nodes takes about 10 s. After a late release, a survey may also ask about an object once for each of its holders.
+- **Many rounds.** Each surveys everything again. A collection may need one for each `lose`, or while messages are delayed, one for each cycle in a chain of dead cycles. Such a chain of 16,000 objects takes over a minute, in 33 MB.
+- **Many `timeout` or `trace` lines.** Each sends its own messages, which take memory too while they're queued or delayed.
 - **Many burials.** At each, every node looks through its whole memory.
 - **Many lookups amid many stuck traces.** For each open trace that the owner has confirmed, one lookup may search all the messages that are under way.
 - **Many `why` lines with other commands between them.** Those that follow each other cost about one report together, and any other command starts that again.
@@ -119,6 +124,7 @@ The next four groups are proved of each node by itself (src/node.stet, src/node_
 - The report: each object is listed once, each link is real, a chain starts at a message only if that can still arrive, and a chain is a shortest one from the first kind of anchor that reaches it.
 - That delayed releases, rechecks, confirmations and verdicts leave a round's work in proportion to the number of objects and links.
 - That however many rounds there are, what a delay holds of them stays in proportion to the objects and links.
+- That each `why` tells how things stand at its own line, and that those that follow each other cost about one report.
 - The script language and the report's wording, by examples.
 
 Most of these are tested by random programs that run beside a plain model (src/cluster.tests), on a network that loses, repeats and reorders messages, with traces overlapping. Nothing reachable may be freed at any step. In some worlds nodes fall silent, and objects are made and collected amid the faults. In some they also crash, are buried and restart. In some, lookups race with traces, and each refused one is tried on a copy of the world, where it has to lead to a freed or lost object. Others have a hundred objects or more, so that references move during long traces whose answers come in parts.
