@@ -322,7 +322,10 @@ fn answers_in(script: Str) -> List<Text> {
     })
 }
 
-test "a why says the same whatever was asked before it" (picks: List<u8>) {
+// The script so far is run again for each move, so a long one would be slow.
+type Picks = List<u8> where it.size <= 40
+
+test "a why says the same whatever was asked before it" (picks: Picks) {
   var quiet = cycle + "\n", asking = copy quiet, expected = List<Text>()
   for pick in picks {
     move = moves[Int(pick) % moves.size]
