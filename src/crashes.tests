@@ -253,6 +253,26 @@ test "an inquiry's messages are shown, and only a node that keeps something send
     """)
 }
 
+test "a buried node is still down after it has been written off" {
+  script = """
+    nodes a b c; new x at a; send x from a to b; deliver; drop x at a
+    crash b; bury b; deliver; why x; new v at b
+    """
+  expect run(script.replace("; ", "\n"), shows_messages: true) == Outcome {
+    output: """
+      a to b: reference x #0
+      b to a: register x #1
+      a to b: registered x #1
+      b to a: receipt #0
+      a to c: inquire #1
+      c to a: cleared #1
+      x@a was freed: no references left
+
+      """,
+    stop: Stop { line_number: 10, message: "b is down" },
+  }
+}
+
 test "what's sent to a buried node isn't kept, even by a node that was added later" {
   (before, sender) = each(("", "a"), ("send x from a to b", "a"), ("", "e"))
   script = "nodes a b; new x at a; {before}; crash b; bury b; nodes e; send x from a to e; deliver"

@@ -8,6 +8,41 @@ fn printed(script: Str, shows_messages: Bool = false) -> Text {
   outcome.output
 }
 
+test "a sender keeps an object until its delayed receipt comes" {
+  script = """
+    nodes a b; new x at a; delay receipt from b to a; send x from a to b; drop x at a; deliver
+    drop x at b; collect; why x; resume receipt from b to a
+    """
+  expect printed(script) == """
+    x@a survives: a awaits a receipt from b -> x@a
+    freed: 1
+      x@a: no references left
+    surviving: 0
+
+    """
+}
+
+test "a collection doesn't repeat a delayed reference, but a timeout does" {
+  script = """
+    nodes a b; new x at a; delay reference from a to b; send x from a to b; collect; collect
+    why x; timeout; deliver; resume reference from a to b
+    """
+  expect printed(script, shows_messages: true) == """
+    a to b: reference x #0 (delayed)
+    x@a survives: program at a -> x@a
+    a to b: reference x #0 (delayed)
+    a to b: reference x #0
+    a to b: reference x #0
+    b to a: register x #3
+    a to b: registered x #3
+    b to a: receipt #0
+    freed: 0
+    surviving: 1
+      x@a: program at a -> x@a
+
+    """
+}
+
 // `from` is at `here` and `to` is at `there`.
 fn link_across(from: Str, here: Str, to: Str, there: Str) -> Text {
   "send {to} from {there} to {here}; deliver; link {from} -> {to}; drop {to} at {here}; "

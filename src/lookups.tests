@@ -123,6 +123,30 @@ test "another node's lookup stops a trace, until that node has confirmed it" {
   expect (stop?.message else output.lines()[0]) == outcome
 }
 
+test "a trace says whether it met an object in use, or one that was looked up behind it" {
+  script = """
+    nodes a b; new x at a; new y at b; send x from a to b; send y from b to a; deliver
+    link x -> y; link y -> x; drop x at a; drop y at a; drop x at b; trace x; deliver
+    drop y at b; trace x; deliver 2; lookup y; deliver
+    """
+  expect printed(script) == """
+    trace of x: y is in use at b
+    trace of x: y changed at b
+    freed: 0
+    surviving: 2
+      x@a: program at b -> y@b -> x@a
+      y@b: program at b -> y@b
+
+    """
+}
+
+test "an object that still survives can be too late to look up" {
+  expect run("{dead_cycle}; trace x; deliver 3; why y; lookup y") == Outcome {
+    output: "y@b survives: dead cycle -> x@a -> y@b\n",
+    stop: Stop { line_number: 17, message: confirmed },
+  }
+}
+
 test "the tracer's own lookup stops its trace at any time, and the verdict comes later" {
   (count, verdict) = each((0, "is in use"), (1, "is in use"), (2, "changed"), (3, "changed"))
   expect printed("{dead_cycle}; trace x; deliver {count}; lookup x; why y") == """

@@ -36,6 +36,41 @@ test "--messages shows the traffic" with scenarios {
   })
 }
 
+test "-m shows a lost message, its repeat at a timeout and a duplicate" with scenarios {
+  script = """
+    nodes a b
+    new x at a
+    lose reference from a to b
+    duplicate registered from a to b
+    send x from a to b
+    drop x at a
+    deliver
+    why x
+    timeout
+    deliver
+    drop x at b
+    """
+  scenarios.run(main, autostart: false, files: [("script.txt", script)], () => {
+    expect run_command("-m script.txt") == CommandResult {
+      stdout: """
+        a to b: reference x #0 (lost)
+        x@a survives: message from a to b -> x@a
+        a to b: reference x #0
+        b to a: register x #1
+        a to b: registered x #1
+        a to b: registered x #1
+        b to a: receipt #0
+        b to a: release x #1
+        a to b: released x #1
+        freed: 1
+          x@a: no references left
+        surviving: 0
+
+        """,
+    }
+  })
+}
+
 test "a program can't use what it doesn't hold" with scenarios {
   with_tool(() => {
     (line, message) = each(

@@ -152,6 +152,20 @@ test "a dead cycle that survives says what stopped its traces" {
     """
 }
 
+test "a dead cycle that a silence kept goes when the node wakes" {
+  expect after_cycle(["drop y at b", "deliver", "silence b", "collect", "report", "wake b"]) == """
+    freed: 0
+    surviving: 2
+      x@a: dead cycle -> x@a -> y@b -> x@a (last trace: no answer from b)
+      y@b: dead cycle -> x@a -> y@b (last trace: no answer from a)
+    freed: 2
+      x@a: found dead by the trace of x
+      y@b: found dead by the trace of x
+    surviving: 0
+
+    """
+}
+
 test "a report lists the freed in the order they went, and survivors in the order they were made" {
   script = """
     nodes a b
@@ -190,6 +204,30 @@ test "a summary shortens a long chain, and why gives all of it" {
   expect lines[1] == "x@a was freed: no references left"
   expect lines.has("  7@a: program at a -> 0@a -> 1@a -> {end}")
   expect lines.has("  9@a: program at a -> (2 more) -> {end} -> 8@a -> 9@a")
+}
+
+test "a summary shows up to eight objects of a chain, and counts the rest" {
+  var script = "nodes a\n"
+  for n in 0..10 { script.add("new o{n} at a\n") }
+  for n in 1..10 { script.add("link o{n - 1} -> o{n}\n") }
+  for n in 1..10 { script.add("drop o{n} at a\n") }
+  middle = "o2@a -> o3@a -> o4@a -> o5@a -> o6@a -> o7@a"
+  expect run("{script}why o9").output == """
+    o9@a survives: program at a -> o0@a -> o1@a -> {middle} -> o8@a -> o9@a
+    freed: 0
+    surviving: 10
+      o0@a: program at a -> o0@a
+      o1@a: program at a -> o0@a -> o1@a
+      o2@a: program at a -> o0@a -> o1@a -> o2@a
+      o3@a: program at a -> o0@a -> o1@a -> o2@a -> o3@a
+      o4@a: program at a -> o0@a -> o1@a -> o2@a -> o3@a -> o4@a
+      o5@a: program at a -> o0@a -> o1@a -> o2@a -> o3@a -> o4@a -> o5@a
+      o6@a: program at a -> o0@a -> o1@a -> o2@a -> o3@a -> o4@a -> o5@a -> o6@a
+      o7@a: program at a -> o0@a -> o1@a -> {middle}
+      o8@a: program at a -> (1 more) -> o1@a -> {middle} -> o8@a
+      o9@a: program at a -> (2 more) -> {middle} -> o8@a -> o9@a
+
+    """
 }
 
 test "what a round has learned doesn't outlast it" {
