@@ -27,6 +27,14 @@ fn Cluster.hand_over(edit self, object: ObjectId, from: NodeId, to: NodeId) {
   @act(:drop(object, from))
 }
 
+// Leaves the program at `from`'s owner holding what it held before.
+fn Cluster.link_across(edit self, from: ObjectId, to: ObjectId) {
+  if from.owner != to.owner { @act(:send(to, to.owner, from.owner)) }
+  @deliver_all()
+  @act(:link(from, to))
+  if from.owner != to.owner { @act(:drop(to, from.owner)) }
+}
+
 test "a reference in transit between two holders keeps its object" {
   var cluster = three_nodes()
   x = cluster.create(a)
@@ -87,14 +95,7 @@ test "losing or repeating any one kind of message changes nothing in the end" {
 // held.
 fn Cluster.build_ring(edit self, size: Int) -> List<ObjectId> {
   ring = List.filled_by(size, index => @create(NodeId(index % 3)))
-  for index, object in ring {
-    next = ring[(index + 1) % size]
-    @act(:send(next, next.owner, object.owner))
-    @deliver_all()
-    @act(:link(object, next))
-    @act(:drop(next, object.owner))
-  }
-
+  for index, object in ring { @link_across(object, ring[(index + 1) % size]) }
   for object in ring[1..] { @act(:drop(object, object.owner)) }
   ring
 }
@@ -473,7 +474,7 @@ test "whatever the network does, all the garbage and nothing else is freed" (see
   run_world(seed)
 }
 
-test "the same, in a fixed set of worlds" {
+test "in 2,000 fixed worlds that lose, repeat and reorder messages, just the garbage is freed" {
   set_time_limit(120s)
   for seed in 0..2000 { run_world(seed) }
 }
@@ -501,14 +502,18 @@ test "nodes fall silent, and objects are made and collected while the network is
   run_disturbed_world(seed)
 }
 
-test "the same, in a fixed set of disturbed worlds" {
+test "in 2,000 fixed worlds with silences and delays, just the garbage is freed" {
   set_time_limit(120s)
   for seed in 0..2000 { run_disturbed_world(seed) }
 }
 
+fn World.return_pending(edit self) {
+  for envelope in replace(edit @pending, []) { @cluster.network.post(envelope) }
+}
+
 // The pending messages come up again, since they may now be lost.
 fn World.requeue(edit self) {
-  for envelope in replace(edit @pending, []) { @cluster.network.post(envelope) }
+  @return_pending()
   @forget_doomed()
 }
 
@@ -590,15 +595,14 @@ test "whichever nodes crash, and whenever, all the garbage and nothing else is f
   run_crashing_world(seed)
 }
 
-test "the same, in a fixed set of crashing worlds" {
+test "in 3,000 fixed worlds with crashes, just the garbage is freed" {
   set_time_limit(120s)
   for seed in 0..3000 { run_crashing_world(seed) }
 }
 
 // Returns the reason if it's refused.
 fn World.look_up(edit self, object: ObjectId) -> TooLate? {
-  // The cluster has to see what's under way.
-  for envelope in replace(edit @pending, []) { @cluster.network.post(envelope) }
+  @return_pending()  // The cluster has to see what's under way.
   network = copy @cluster.network
   @cluster.look_up(object) catch TooLate(reason) {
     @check_harm_of_lookup(object)
@@ -685,7 +689,7 @@ test "whenever programs look up objects, all the garbage and nothing else is fre
   _ = run_world_with_lookups(seed)
 }
 
-test "the same, in a fixed set of worlds with lookups" {
+test "in 3,000 fixed worlds with lookups, just the garbage is freed" {
   set_time_limit(120s)
   outcomes = List.filled_by(3000, run_world_with_lookups).flat_map(world => world)
 
@@ -835,21 +839,13 @@ test "long traces run while references move" (seed: Int) {
   _ = run_large_world(seed)
 }
 
-test "the same, in a fixed set of large worlds" {
+test "in 150 fixed worlds with long traces, just the garbage is freed" {
   set_time_limit(120s)
   ledgers = List.filled_by(150, run_large_world)
 
   // These worlds do try what they're here for.
   expect ledgers.count(ledger => ledger.cut_answers > 0) >= 50
   expect ledgers.count(ledger => ledger.longest_recheck > 32) >= 50
-}
-
-// Leaves the program at `from`'s owner holding what it held before.
-fn Cluster.link_across(edit self, from: ObjectId, to: ObjectId) {
-  if from.owner != to.owner { @act(:send(to, to.owner, from.owner)) }
-  @deliver_all()
-  @act(:link(from, to))
-  if from.owner != to.owner { @act(:drop(to, from.owner)) }
 }
 
 // A dead ring with these owners. From each of its objects hangs a chain with the owners in `tail`.
@@ -1062,7 +1058,7 @@ test "whatever is delayed, and however many rounds there are, the network holds 
   for seed in 0..200 { collect_again_and_again(seed) }
 }
 
-test "nor does it hold a ring again for each verdict that names it" {
+test "the network doesn't hold a ring again for each delayed verdict that names it" {
   // Only a can trace the ring, and its verdicts never get there.
   var cluster = three_nodes()
   ring = List.filled_by(100, index => cluster.create([b, c][index % 2]))
