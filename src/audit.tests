@@ -88,7 +88,7 @@ fn Audit.anchors_by_kind(self) -> List<List<(ObjectId, Anchor)>> {
 fn Audit.keeps_for_crashed(self, keeper: NodeId, node: NodeId, object: ObjectId) -> Bool {
   if @model.crashed.has(keeper) or not @model.crashed.has(node) { return false }
   not @model.buried.has(node)
-    or @cluster.nodes[Int(keeper.machine())].kept_for_others().has((object, node))
+    or @cluster.machines.latest(keeper).kept_for_others().has((object, node))
 }
 
 // Whether the node's program holds the object, or one of the node's objects has a field for it.

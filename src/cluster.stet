@@ -4,6 +4,7 @@ part cluster_collection
 import ./burials { Burials }
 import ./heap { Entry }
 import ./ids { NodeId, ObjectId }
+import ./machines { Machines }
 import ./messages { Envelope }
 import ./network { Fate, Fault, Network }
 import ./node { Cause, Node, Refusal, Transfer, Verdict }
@@ -26,7 +27,7 @@ pub type Misuse = down(NodeId) | running(NodeId) | lost(ObjectId)
 pub data Transit { object: ObjectId, from: NodeId, to: NodeId }
 
 pub type Cluster {
-  pub readonly nodes: List<Node> = [],  // the latest life of each machine
+  pub readonly machines: Machines = Machines.new(),
   network: Network = Network.new(),
   burials: Burials = Burials.new(),
   pub readonly freed: Map<ObjectId, Cause> = Map(),  // in the order they went
@@ -41,13 +42,7 @@ pub type Cluster {
 
 pub fn Cluster.new(records_traffic: Bool = false) -> Cluster { Cluster { records_traffic } }
 
-pub fn Cluster.add_node(edit self) -> NodeId {
-  id = NodeId(@nodes.size)
-  @nodes.push(Node.new(id, @burials))
-  id
-}
-
-fn Cluster.node_ids(self) -> List<NodeId> { @nodes.map(node => node.id) }
+pub fn Cluster.add_node(edit self) -> NodeId { @machines.add(@burials) }
 
 // What has happened since the last call.
 pub fn Cluster.take_news(edit self) -> List<News> { replace(edit @news, []) }
@@ -58,11 +53,11 @@ pub fn Cluster.has_had_crash(self) -> Bool { not @network.crashed.is_empty() }
 
 pub fn Cluster.is_allocated(self, object: ObjectId) -> Bool {
   // A later life of its owner may have an entry for a lost object.
-  owner = @nodes[Int(object.owner.machine())]
+  owner = @machines.latest(object.owner)
   owner.id == object.owner and owner.heap.entries.has(object)
 }
 
-pub fn Cluster.allocated(self) -> List<ObjectId> { @nodes.flat_map(own_objects) }
+pub fn Cluster.allocated(self) -> List<ObjectId> { @machines.nodes.flat_map(own_objects) }
 
 fn own_objects(node: Node) -> List<ObjectId> {
   node.heap.entries.keys().filter(object => object.owner == node.id)
@@ -70,20 +65,17 @@ fn own_objects(node: Node) -> List<ObjectId> {
 
 // The owner's entry for an object that's allocated.
 pub fn Cluster.entry(self, object: ObjectId) -> read Entry {
-  @nodes[Int(object.owner.machine())].heap.entries[object]
+  @machines.latest(object.owner).heap.entries[object]
 }
 
 // Whether this sender's reference has reached its receiver, which hasn't crashed.
 pub fn Cluster.has_arrived(self, from: NodeId, transfer: Transfer) -> Bool {
-  @nodes[Int(transfer.peer.machine())].has_received(Transfer {
-    peer: from,
-    number: transfer.number,
-  })
+  @machines.latest(transfer.peer).has_received(Transfer { peer: from, number: transfer.number })
 }
 
 pub fn Cluster.transits(self) -> List<Transit> {
   var transits = List<Transit>()
-  for node in @nodes {
+  for node in @machines.nodes {
     if @burials.has(node.id) { continue }
 
     // A running node repeats a reference that's lost, but a crashed one can't.
@@ -108,7 +100,7 @@ pub fn Cluster.is_in_transit(self, object: ObjectId, to: NodeId) -> Bool {
 
 pub fn Cluster.create(edit self, at: NodeId) -> ObjectId {
   @check_running(at)
-  @nodes[Int(at.machine())].create()
+  @machines.latest(at).create()
 }
 
 pub fn Cluster.act(edit self, action: Action) {
@@ -124,12 +116,13 @@ pub fn Cluster.act(edit self, action: Action) {
 // The object mustn't have been freed.
 pub fn Cluster.look_up(edit self, object: ObjectId) {
   // No other node is changed, and so nothing that another program holds.
-  claim @nodes.size == old @nodes.size and every index, node in old @nodes {
-    index == Int(object.owner.machine()) or identical(@nodes[index], node)
-  }
+  claim @machines.nodes.size == old @machines.nodes.size
+    and every index, node in old @machines.nodes {
+      index == Int(object.owner.machine()) or identical(@machines.nodes[index], node)
+    }
 
   @check_not_lost(object)
-  @verdicts.allow_lookup(object, @nodes, @network)
+  @verdicts.allow_lookup(object, @machines, @network)
   @run(object.owner, node => node.look_up(object))
 }
 
@@ -162,8 +155,8 @@ pub fn Cluster.apply(edit self, fault: Fault) { @network.apply(fault) }
 // Nobody is told. The node is left with an empty memory, so its timer has nothing to do.
 pub fn Cluster.crash(edit self, id: NodeId) {
   @check_running(id)
-  @lost.extend(own_objects(@nodes[Int(id.machine())]))
-  @nodes[Int(id.machine())] = Node.new(id)
+  @lost.extend(own_objects(@machines.latest(id)))
+  @machines.latest(id) = Node.new(id)
   @network.crash(id)
 }
 
@@ -171,7 +164,7 @@ pub fn Cluster.crash(edit self, id: NodeId) {
 pub fn Cluster.bury(edit self, dead: NodeId) {
   if not @has_crashed(dead) { fail Misuse.running(dead) }
   if @burials.has(dead) { return }
-  unburied = @node_ids().filter(id => id != dead and not @burials.has(id))
+  unburied = @machines.ids().filter(id => id != dead and not @burials.has(id))
   @burials.add(dead, unburied)
   @network.bury(dead)
   for id in unburied {
@@ -183,7 +176,7 @@ pub fn Cluster.bury(edit self, dead: NodeId) {
 pub fn Cluster.restart(edit self, dead: NodeId) -> NodeId {
   @bury(dead)
   id = dead.next_life()
-  @nodes[Int(id.machine())] = Node.new(id, @burials)
+  @machines.latest(id) = Node.new(id, @burials)
   id
 }
 
@@ -204,7 +197,7 @@ pub fn Cluster.deliver_all(edit self) {
 
 // Fires every node's timer.
 pub fn Cluster.time_out(edit self) {
-  for id in @node_ids() {
+  for id in @machines.ids() {
     @run(id, node => {
       node.give_up_traces()
       node.resend()
@@ -214,7 +207,7 @@ pub fn Cluster.time_out(edit self) {
 
 // Has one node do something, and passes on what comes of it.
 fn Cluster.run<E>(edit self, id: NodeId, work: fn(edit Node) fails E) {
-  edit node = @nodes[Int(id.machine())]
+  edit node = @machines.latest(id)
   work(edit node)
   var output = node.take_output()
   for envelope in take output.envelopes {

@@ -11,11 +11,11 @@ pub fn Cluster.collect_some(edit self) -> Bool {
   @skips_repeats = true
   @time_out()
   @deliver_all()
-  for id in @node_ids() { @run_round(id) }
+  for id in @machines.ids() { @run_round(id) }
   @skips_repeats = false
 
   // Only a fault can have each round confirm or name the same objects again.
-  if @network.has_had_fault { @verdicts.file(@nodes) }
+  if @network.has_had_fault { @verdicts.file(@machines) }
   @progress() != before
 }
 

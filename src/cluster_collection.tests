@@ -47,7 +47,7 @@ fn dead_ring_with_tails(owners: [NodeId], tail: [NodeId]) -> Cluster {
 
 // A round's traces cover each place a few times at most, and not once for each suspect.
 fn Cluster.check_cost_of_round(edit self, id: NodeId) {
-  place_count = @nodes.sum(node => node.heap.entries.size)
+  place_count = @machines.nodes.sum(node => node.heap.entries.size)
   @run_round(id)
   var rechecked = 0
   for news in @take_news() {
@@ -167,7 +167,7 @@ fn weight(message: Message) -> Int {
 
 // The entries of all the heaps, and the fields among them.
 fn Cluster.graph_size(self) -> Int {
-  @nodes.sum(node => node.heap.entries.values().sum(entry => 1 + entry.fields.size))
+  @machines.nodes.sum(node => node.heap.entries.values().sum(entry => 1 + entry.fields.size))
 }
 
 fn collect_with_delayed_releases(seed: Int) {
@@ -222,7 +222,7 @@ fn collect_again_and_again(seed: Int) {
   }
 
   cluster.deliver_all()
-  for node in copy cluster.nodes {
+  for node in copy cluster.machines.nodes {
     for (at, object) in holds_of(node) { cluster.act(:drop(object, at)) }
   }
 

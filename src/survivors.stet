@@ -106,7 +106,7 @@ fn Survivors.add_cycle(edit self, cluster: Cluster, start: ObjectId) {
 
 fn held_by_programs(cluster: Cluster) -> List<(ObjectId, Anchor)> {
   var starts = List<(ObjectId, Anchor)>()
-  for node in cluster.nodes {
+  for node in cluster.machines.nodes {
     for object, entry in node.heap.entries {
       if entry.is_held { starts.push((object, :program(node.id))) }
     }
@@ -123,7 +123,7 @@ fn in_transit(cluster: Cluster) -> List<(ObjectId, Anchor)> {
 fn kept_for_crashed(cluster: Cluster) -> List<(ObjectId, Anchor)> {
   var starts = List<(ObjectId, Anchor)>()
   if not cluster.has_had_crash() { return starts }  // only to save time
-  for node in cluster.nodes {
+  for node in cluster.machines.nodes {
     for (object, peer) in node.kept_for_others() {
       if cluster.has_crashed(peer) { starts.push((object, :kept_for_crashed(peer))) }
     }
@@ -134,7 +134,7 @@ fn kept_for_crashed(cluster: Cluster) -> List<(ObjectId, Anchor)> {
 
 fn awaiting_receipts(cluster: Cluster) -> List<(ObjectId, Anchor)> {
   var starts = List<(ObjectId, Anchor)>()
-  for node in cluster.nodes {
+  for node in cluster.machines.nodes {
     for transfer, object in node.transfers {
       if cluster.has_crashed(transfer.peer) or not cluster.has_arrived(node.id, transfer) {
         continue
@@ -153,7 +153,7 @@ fn listed_in_vain(cluster: Cluster) -> List<(ObjectId, Anchor)> {
   for object in cluster.allocated() {
     for holder in cluster.entry(object).holders.nodes() {
       if cluster.has_crashed(holder) { continue }
-      if cluster.nodes[Int(holder.machine())].heap.entries.has(object) { continue }
+      if cluster.machines.latest(holder).heap.entries.has(object) { continue }
       starts.push((object, :awaited_release(object.owner, holder)))
     }
   }

@@ -5,9 +5,9 @@
 // This looks at every node and the network, as no node can. It only decides whether a script may go
 // on, and tells the nodes nothing.
 import ./ids { NodeId, ObjectId }
+import ./machines { Machines }
 import ./messages { Envelope }
 import ./network { Network }
-import ./node { Node }
 import ./probes
 import ./trace { Trace }
 
@@ -40,11 +40,11 @@ pub fn Verdicts.note(edit self, envelope: Envelope) {
 }
 
 // Unless this fails, the object has to be looked up next.
-pub fn Verdicts.allow_lookup(edit self, object: ObjectId, nodes: [Node], network: Network) {
-  @file(nodes)
+pub fn Verdicts.allow_lookup(edit self, object: ObjectId, machines: Machines, network: Network) {
+  @file(machines)
   if @named.has(object) { fail TooLate.named }
   traces = @confirmed.get(object) else return
-  if traces.any(id => not @stopped.has(id) and can_reach_verdict(id, object, nodes, network)) {
+  if traces.any(id => not @stopped.has(id) and can_reach_verdict(id, object, machines, network)) {
     fail TooLate.confirmed
   }
 
@@ -53,10 +53,10 @@ pub fn Verdicts.allow_lookup(edit self, object: ObjectId, nodes: [Node], network
 }
 
 // This keeps each name once, and no confirmation for a trace that has ended.
-pub fn Verdicts.file(edit self, nodes: [Node]) {
+pub fn Verdicts.file(edit self, machines: Machines) {
   @named.extend(replace(edit @newly_named, []))
   for (node, id) in replace(edit @new_confirmations, []) {
-    tracing = open_trace(id, nodes) else continue
+    tracing = open_trace(id, machines) else continue
     for place, _ in tracing.sighted {
       if place.node == node and place.object.owner == node {
         @confirmed.get_or_insert(place.object, []).push(id)
@@ -65,19 +65,24 @@ pub fn Verdicts.file(edit self, nodes: [Node]) {
   }
 }
 
-fn open_trace(id: TraceId, nodes: [Node]) -> read Trace? {
-  tracer = nodes[Int(id.tracer.machine())]
+fn open_trace(id: TraceId, machines: Machines) -> read Trace? {
+  tracer = machines.latest(id.tracer)
   if tracer.id == id.tracer { tracer.traces.get(id.number) } else { none }
 }
 
 // Whether the trace could get all its confirmations even after a lookup of one of its objects. A
 // recheck is never sent again, so each has to be under way, or else its recheck does.
-fn can_reach_verdict(id: TraceId, looked_up: ObjectId, nodes: [Node], network: Network) -> Bool {
-  tracing = open_trace(id, nodes) else return false
-  if nodes[Int(id.tracer.machine())].find_lookup(tracing) is not none { return false }
+fn can_reach_verdict(
+  id: TraceId,
+  looked_up: ObjectId,
+  machines: Machines,
+  network: Network,
+) -> Bool {
+  tracing = open_trace(id, machines) else return false
+  if machines.latest(id.tracer).find_lookup(tracing) is not none { return false }
   tracing.unconfirmed.all(
     node => is_confirming(node, id, network)
-      or (node != looked_up.owner and would_confirm(node, id, nodes, network))
+      or (node != looked_up.owner and would_confirm(node, id, machines, network))
   )
 }
 
@@ -85,13 +90,13 @@ fn is_confirming(node: NodeId, id: TraceId, network: Network) -> Bool {
   network.can_bring(:confirm, node, id.tracer, message => message == :confirm(id.number))
 }
 
-fn would_confirm(node: NodeId, id: TraceId, nodes: [Node], network: Network) -> Bool {
+fn would_confirm(node: NodeId, id: TraceId, machines: Machines, network: Network) -> Bool {
   network.can_bring(
     :recheck,
     id.tracer,
     node,
     message => message is :recheck(number, versions)
       and number == id.number
-      and probes.find_change(nodes[Int(node.machine())].heap, versions) is none,
+      and probes.find_change(machines.latest(node).heap, versions) is none,
   )
 }

@@ -89,7 +89,10 @@ pub fn World.hold_only(edit self, kept: ObjectId) {
 
 // Choices at random.
 
-pub fn World.any_node(edit self) -> NodeId { @cluster.nodes[@rng.below(@cluster.nodes.size)].id }
+pub fn World.any_node(edit self) -> NodeId {
+  ids = @cluster.machines.ids()
+  ids[@rng.below(ids.size)]
+}
 
 pub fn World.any_kind(edit self) -> Kind { Kind.all[@rng.below(Kind.all.size)] }
 
@@ -137,7 +140,7 @@ pub fn World.run_program(edit self) {
       none
     })
   )
-  to = if @rng.chance(0.5) { @cluster.nodes[Int(object.owner.machine())].id } else { @any_node() }
+  to = if @rng.chance(0.5) { @cluster.machines.latest(object.owner).id } else { @any_node() }
   match @rng.below(12) {
     0 => @act(:drop(object, at))
     1 => if field is some(target) { @act(:unlink(object, target)) }
@@ -251,7 +254,7 @@ pub fn World.run_network(edit self, slow: Kind) {
 // Whether this is a probe whose answer would have a finding for the object, from its owner.
 pub fn World.would_find(self, envelope: Envelope, object: ObjectId) -> Bool {
   :probe(_, asked) = envelope.message else return false
-  findings = probes.answer(@cluster.nodes[Int(envelope.to.machine())].heap, envelope.to, asked)
+  findings = probes.answer(@cluster.machines.latest(envelope.to).heap, envelope.to, asked)
   envelope.to == object.owner and findings.any(finding => finding.0 == object)
 }
 
@@ -299,7 +302,7 @@ pub fn World.crash(edit self, node: NodeId) {
 // Most crashes strike a node that has just passed on another's object, and may be all that keeps
 // it.
 pub fn World.crash_any(edit self) {
-  relays = @cluster.nodes.filter_map(
+  relays = @cluster.machines.nodes.filter_map(
     node => if node.transfers.any((_, object) => object.owner != node.id) { node.id } else { none }
   )
   node = @rng.choice(relays) else {
@@ -317,7 +320,7 @@ pub fn World.bury(edit self, node: NodeId, restarts: Bool) {
 }
 
 pub fn World.down_nodes(self) -> List<NodeId> {
-  @cluster.nodes.map(node => node.id).filter(node => @model.crashed.has(node))
+  @cluster.machines.ids().filter(node => @model.crashed.has(node))
 }
 
 // Lookups.
@@ -333,7 +336,7 @@ pub fn World.look_up(edit self, object: ObjectId) -> TooLate? {
 
   @model.held.add((object.owner, object))
   expect drained(network_of(@cluster)) == drained(network)
-  expect Set.of(@cluster.nodes.flat_map(holds_of)) == @model.held
+  expect Set.of(@cluster.machines.nodes.flat_map(holds_of)) == @model.held
   none
 }
 
@@ -408,7 +411,9 @@ pub fn World.finish(edit self) {
 
   for (at, object) in @model.held.keys() { @act(:drop(object, at)) }
   @collect()
-  expect @cluster.nodes.all(node => node.heap.entries.is_empty() and node.transfers.is_empty())
+  expect @cluster.machines.nodes.all(
+    node => node.heap.entries.is_empty() and node.transfers.is_empty()
+  )
   @check_quiet()
 }
 
