@@ -7,7 +7,7 @@ import ./ids { NodeId, ObjectId }
 import ./machines { Machines }
 import ./messages { Envelope }
 import ./network { Fate, Fault, Network }
-import ./node { Cause, Node, Refusal, Transfer, Verdict }
+import ./node { Cause, Event, Node, Refusal, Transfer, Verdict }
 import ./verdicts { Verdicts }
 
 // Something that a node's program does.
@@ -26,6 +26,14 @@ pub type Misuse = down(NodeId) | running(NodeId) | lost(ObjectId)
 // A reference that has been sent, and can still arrive.
 pub data Transit { object: ObjectId, from: NodeId, to: NodeId }
 
+// What to leave out of the nodes' output. Only a collection leaves out anything.
+data Filter {
+  skips_repeats: Bool = false,   // A request that's already stuck behind a delay isn't sent.
+  hides_verdicts: Bool = false,  // A trace's verdict isn't news.
+}
+
+const unfiltered = Filter {}
+
 pub type Cluster {
   pub readonly machines: Machines = Machines.new(),
   network: Network = Network.new(),
@@ -35,12 +43,10 @@ pub type Cluster {
   pub readonly last_verdicts: Map<ObjectId, Verdict> = Map(),
   verdicts: Verdicts = Verdicts.new(),
   news: List<News> = [],
-  records_traffic: Bool,  // and with it the verdicts of rounds, which are otherwise no news
-  is_in_round: Bool = false,
-  skips_repeats: Bool = false,
+  is_verbose: Bool,  // The news has every message, and the verdicts of a collection's own traces.
 }
 
-pub fn Cluster.new(records_traffic: Bool = false) -> Cluster { Cluster { records_traffic } }
+pub fn Cluster.new(is_verbose: Bool = false) -> Cluster { Cluster { is_verbose } }
 
 pub fn Cluster.add_node(edit self) -> NodeId { @machines.add(@burials) }
 
@@ -181,47 +187,51 @@ pub fn Cluster.restart(edit self, dead: NodeId) -> NodeId {
 }
 
 // Lets the next message come up. Returns false if there's none.
-pub fn Cluster.step(edit self) -> Bool {
+pub fn Cluster.step(edit self, filter: Filter = unfiltered) -> Bool {
   (envelope, fate) = @network.next() else return false
-  if @records_traffic { @news.push(:message(envelope, fate)) }
+  if @is_verbose { @news.push(:message(envelope, fate)) }
   if fate is :delivered {
-    @run(envelope.to, node => node.receive(envelope.from, envelope.message))
+    @run(envelope.to, node => node.receive(envelope.from, envelope.message), filter)
   }
 
   true
 }
 
-pub fn Cluster.deliver_all(edit self) {
-  while @step() {}
+pub fn Cluster.deliver_all(edit self, filter: Filter = unfiltered) {
+  while @step(filter) {}
 }
 
 // Fires every node's timer.
-pub fn Cluster.time_out(edit self) {
-  for id in @machines.ids() {
-    @run(id, node => {
-      node.give_up_traces()
-      node.resend()
-    })
-  }
+pub fn Cluster.time_out(edit self, filter: Filter = unfiltered) {
+  for id in @machines.ids() { @run(id, fire_timer, filter) }
+}
+
+fn fire_timer(edit node: Node) {
+  node.give_up_traces()
+  node.resend()
 }
 
 // Has one node do something, and passes on what comes of it.
-fn Cluster.run<E>(edit self, id: NodeId, work: fn(edit Node) fails E) {
+fn Cluster.run<E>(edit self, id: NodeId, work: fn(edit Node) fails E, filter: Filter = unfiltered) {
   edit node = @machines.latest(id)
   work(edit node)
   var output = node.take_output()
-  for envelope in take output.envelopes {
-    @verdicts.note(envelope)
-    if not (@skips_repeats and @network.backlog.is_repeat(envelope)) { @network.post(envelope) }
-  }
+  for envelope in take output.envelopes { @post(envelope, filter) }
+  for event in output.events { @record(event, filter) }
+}
 
-  for event in output.events {
-    match event {
-      :freed(object, cause) => @freed[object] = cause
-      :concluded(suspect, verdict) => {
-        @last_verdicts[suspect] = verdict
-        if @records_traffic or not @is_in_round { @news.push(:verdict(suspect, verdict)) }
-      }
+fn Cluster.post(edit self, take envelope: Envelope, filter: Filter) {
+  @verdicts.note(envelope)
+  if filter.skips_repeats and @network.backlog.is_repeat(envelope) { return }
+  @network.post(envelope)
+}
+
+fn Cluster.record(edit self, event: Event, filter: Filter) {
+  match event {
+    :freed(object, cause) => @freed[object] = cause
+    :concluded(suspect, verdict) => {
+      @last_verdicts[suspect] = verdict
+      if not filter.hides_verdicts { @news.push(:verdict(suspect, verdict)) }
     }
   }
 }

@@ -7,12 +7,14 @@ pub fn Cluster.collect_some(edit self) -> Bool {
   before = @progress()
   @deliver_all()
 
-  // The script's own messages have had their turn, and the rest are the collection's.
-  @skips_repeats = true
-  @time_out()
-  @deliver_all()
-  for id in @machines.ids() { @run_round(id) }
-  @skips_repeats = false
+  // The script's own messages have had their turn, and the rest are the collection's. The traces
+  // that the timeout ends are still the script's, so their verdicts are news.
+  catching_up = Filter { skips_repeats: true }
+  @time_out(catching_up)
+  @deliver_all(catching_up)
+
+  in_rounds = Filter { skips_repeats: true, hides_verdicts: not @is_verbose }
+  for id in @machines.ids() { @run_round(id, in_rounds) }
 
   // Only a fault can have each round confirm or name the same objects again.
   if @network.has_had_fault { @verdicts.file(@machines) }
@@ -20,16 +22,13 @@ pub fn Cluster.collect_some(edit self) -> Bool {
 }
 
 // Has a node survey its suspects, and trace those that look dead, one at a time.
-fn Cluster.run_round(edit self, id: NodeId) {
-  @is_in_round = true
-  @run(id, node => node.begin_round())
+fn Cluster.run_round(edit self, id: NodeId, filter: Filter) {
+  @run(id, node => node.begin_round(), filter)
   var has_more = true
   while has_more {
-    @deliver_all()
-    @run(id, node => { has_more = node.continue_round() })
+    @deliver_all(filter)
+    @run(id, node => { has_more = node.continue_round() }, filter)
   }
-
-  @is_in_round = false
 }
 
 // A round in which a single message was lost may do better the next time.

@@ -16,7 +16,7 @@ fn Cluster.build_ring(edit self, size: Int) -> List<ObjectId> {
 test "a round sends a few messages for each object of a live ring, and not for each pair" {
   var cluster = three_nodes()
   ring = cluster.build_ring(300)
-  cluster.records_traffic = true
+  cluster.is_verbose = true
   cluster.collect()
   expect cluster.freed.is_empty() and cluster.take_news().size < 6 * ring.size
 
@@ -41,14 +41,14 @@ fn dead_ring_with_tails(owners: [NodeId], tail: [NodeId]) -> Cluster {
 
   for object in cluster.allocated() { cluster.act(:drop(object, object.owner)) }
   cluster.deliver_all()
-  cluster.records_traffic = true
+  cluster.is_verbose = true
   cluster
 }
 
 // A round's traces cover each place a few times at most, and not once for each suspect.
 fn Cluster.check_cost_of_round(edit self, id: NodeId) {
   place_count = @machines.nodes.sum(node => node.heap.entries.size)
-  @run_round(id)
+  @run_round(id, unfiltered)  // Skipping the repeats would hide the cost of making them.
   var rechecked = 0
   for news in @take_news() {
     if news is :message(envelope, _) and envelope.message is :recheck(_, versions) {
@@ -90,7 +90,7 @@ fn run_round_with_delays(seed: Int) {
   for id in [a, b, c] { cluster.check_cost_of_round(id) }
 
   // No work is saved by leaving something that a trace could free.
-  cluster.records_traffic = false
+  cluster.is_verbose = false
   cluster.collect()
   left = cluster.allocated()
   for object in rng.sample(left, min(left.size, 10)) {
@@ -132,7 +132,7 @@ fn dead_pattern(seed: Int, repeat_count: Int) -> Cluster {
 
   for object in cluster.allocated() { cluster.act(:drop(object, object.owner)) }
   cluster.deliver_all()
-  cluster.records_traffic = true
+  cluster.is_verbose = true
   cluster
 }
 
@@ -247,7 +247,7 @@ test "the network doesn't hold a ring again for each delayed verdict that names 
 
   for object in ring { cluster.act(:drop(object, object.owner)) }
   cluster.deliver_all()
-  cluster.records_traffic = true
+  cluster.is_verbose = true
   size = cluster.graph_size()
   routes = [(Kind.recheck, b, c), (Kind.recheck, c, b), (Kind.free, a, b), (Kind.free, a, c)].map(
     ((kind, from, to)) => Route { kind, from: from.machine(), to: to.machine() }

@@ -21,7 +21,7 @@ type Session {
 // Every script ends with a collection and a report. It prints as it goes, since the output can be
 // far larger than the script.
 pub fn play(source: [u8], shows_messages: Bool, print: fn([u8]) fails io.Error) -> Stop? {
-  var session = Session { cluster: Cluster.new(records_traffic: shows_messages) }
+  var session = Session { cluster: Cluster.new(is_verbose: shows_messages) }
   var line_number = 0
 
   // A line ends with LF, CR LF or CR.

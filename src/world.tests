@@ -27,7 +27,7 @@ pub type World {
 
 // A few objects that are linked at random, of which only the first is still held.
 pub fn World.new(seed: Int) -> World {
-  var world = World { cluster: Cluster.new(records_traffic: true), rng: random.new(seed) }
+  var world = World { cluster: Cluster.new(is_verbose: true), rng: random.new(seed) }
   for _ in 0..world.rng.between(2, 4) { _ = world.cluster.add_node() }
   for _ in 0..world.rng.between(2, 6) { world.create(world.any_node()) }
 
@@ -46,7 +46,7 @@ pub fn World.new(seed: Int) -> World {
 
 // A ring of objects with these owners, on three nodes. All the objects are still held.
 pub fn World.ring(take rng: Rng, owners: [NodeId]) -> World {
-  var world = World { cluster: Cluster.new(records_traffic: true), rng }
+  var world = World { cluster: Cluster.new(is_verbose: true), rng }
   for _ in 0..3 { _ = world.cluster.add_node() }
   for owner in owners { world.create(owner) }
 
