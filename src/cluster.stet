@@ -204,6 +204,7 @@ pub fn Cluster.deliver_all(edit self, filter: Filter = unfiltered) {
 // Fires every node's timer.
 pub fn Cluster.time_out(edit self, filter: Filter = unfiltered) {
   for id in @machines.ids() { @run(id, fire_timer, filter) }
+  @verdicts.note_timeout(@machines)
 }
 
 fn fire_timer(edit node: Node) {

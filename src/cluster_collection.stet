@@ -15,9 +15,6 @@ pub fn Cluster.collect_some(edit self) -> Bool {
 
   in_rounds = Filter { skips_repeats: true, hides_verdicts: not @is_verbose }
   for id in @machines.ids() { @run_round(id, in_rounds) }
-
-  // Only a fault can have each round confirm or name the same objects again.
-  if @network.has_had_fault { @verdicts.file(@machines) }
   @progress() != before
 }
 

@@ -26,7 +26,6 @@ pub type Network {
   pub readonly backlog: Backlog = Backlog.new(),  // the requests and replies among those
   to_lose: Map<Route, Int> = Map(),
   to_duplicate: Map<Route, Int> = Map(),
-  pub readonly has_had_fault: Bool = false,
   pub readonly single_losses: Int = 0,  // how many messages were lost to `lose` alone
 }
 
@@ -35,7 +34,6 @@ pub fn Network.new() -> Network { Network {} }
 pub fn Network.post(edit self, take envelope: Envelope) { @queue.push_back(envelope) }
 
 pub fn Network.apply(edit self, fault: Fault) {
-  @has_had_fault = true
   match fault {
     :silence(machine) => @silent.add(machine)
     :wake(machine) => @silent.swap_remove(machine)

@@ -22,7 +22,7 @@ pub type Verdicts {
   confirmed: Map<ObjectId, List<TraceId>> = Map(),  // by the object's owner
   stopped: Set<TraceId> = Set(),                    // those that are known never to reach a verdict
 
-  // These are filed only when they have to be, so that most scripts don't pay for that.
+  // These are filed only at a lookup, so that most scripts don't pay for that.
   pub readonly newly_named: List<ObjectId> = [],
   pub readonly new_confirmations: List<(NodeId, TraceId)> = [],
 }
@@ -39,6 +39,18 @@ pub fn Verdicts.note(edit self, envelope: Envelope) {
   }
 }
 
+// Has to be told of each timeout, so that its notes don't pile up over a collection's rounds. Every
+// trace has then ended, so all that still matters is the objects that were named and haven't gone.
+pub fn Verdicts.note_timeout(edit self, machines: Machines) {
+  for object in replace(edit @newly_named, []) {
+    if machines.latest(object.owner).heap.entries.has(object) { @named.add(object) }
+  }
+
+  @new_confirmations = []
+  @confirmed = Map()
+  @stopped = Set()
+}
+
 // Unless this fails, the object has to be looked up next.
 pub fn Verdicts.allow_lookup(edit self, object: ObjectId, machines: Machines, network: Network) {
   @file(machines)
@@ -53,7 +65,7 @@ pub fn Verdicts.allow_lookup(edit self, object: ObjectId, machines: Machines, ne
 }
 
 // This keeps each name once, and no confirmation for a trace that has ended.
-pub fn Verdicts.file(edit self, machines: Machines) {
+fn Verdicts.file(edit self, machines: Machines) {
   @named.extend(replace(edit @newly_named, []))
   for (node, id) in replace(edit @new_confirmations, []) {
     tracing = open_trace(id, machines) else continue
