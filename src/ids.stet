@@ -18,3 +18,5 @@ pub data ObjectId { owner: NodeId, serial: Int }
 
 // One node's entry for an object, whether it owns the object or only has a reference to it.
 pub data Place { node: NodeId, object: ObjectId }
+
+pub fn ObjectId.at_owner(self) -> Place { Place { node: @owner, object: self } }

@@ -29,7 +29,7 @@ pub type Survey {
 
 pub fn Survey.new(number: Int, suspects: [ObjectId]) -> Survey {
   var survey = Survey { number, suspects: Deque.of(suspects) }
-  for object in suspects { survey.meet(Place { node: object.owner, object }) }
+  for object in suspects { survey.meet(object.at_owner()) }
   survey
 }
 
@@ -107,11 +107,7 @@ pub fn Survey.take_joint_suspects(edit self) -> List<ObjectId> {
   if @traced_count <= @targets.size { return [] }
   @traced_count = 0
   @mark_all()
-  @suspects.filter_map(object => if @marks.has(Place { node: object.owner, object }) {
-    none
-  } else {
-    object
-  })
+  @suspects.filter_map(object => if @marks.has(object.at_owner()) { none } else { object })
 }
 
 pub fn Survey.has_unasked(self) -> Bool { not @unasked.is_empty() }
@@ -126,7 +122,7 @@ pub fn Survey.take_unasked(edit self) -> List<Place> {
 pub fn Survey.next_suspect(edit self) -> (ObjectId, Obstacle?)? {
   @mark_all()
   object = try @suspects.pop_front()
-  (object, @marks.get(Place { node: object.owner, object }))
+  (object, @marks.get(object.at_owner()))
 }
 
 fn Survey.mark_all(edit self) {

@@ -53,8 +53,8 @@ pub type Trace {
 fn Trace.knows(self, place: Place) -> Bool { @sighted.has(place) or @unanswered.has(place) }
 
 pub fn Trace.new(object: ObjectId, others: [ObjectId] = []) -> Trace {
-  suspect = Place { node: object.owner, object }
-  starts = [suspect] + others.map(other => Place { node: other.owner, object: other })
+  suspect = object.at_owner()
+  starts = [suspect] + others.map(other => other.at_owner())
   Trace { suspect, is_joint: not others.is_empty(), unanswered: Set.of(starts), unasked: starts }
 }
 
