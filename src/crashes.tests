@@ -1,17 +1,8 @@
 // Whole scripts in which nodes crash.
-import ./outcomes { Outcome, run }
+import ./outcomes { Outcome, mistake_in, printed, run }
 import ./session { Stop }
 
-// Runs a script that has "; " between its lines, and must be free of mistakes.
-fn printed(script: Str) -> Text {
-  outcome = run(script.replace("; ", "\n"))
-  expect outcome.stop is none
-  outcome.output
-}
-
 fn first_line(script: Str) -> Text { printed(script).lines()[0] }
-
-fn mistake_in(script: Str) -> Text { run(script.replace("; ", "\n")).stop?.message else "none" }
 
 // Only the program at b holds x@a.
 const lent = "nodes a b c d; new x at a; send x from a to b; deliver; drop x at a"
@@ -242,8 +233,8 @@ test "an inquiry is repeated until it's answered" {
 }
 
 test "an inquiry's messages are shown, and only a node that keeps something sends one" {
-  script = "{lent}; crash b; bury b; bury b".replace("; ", "\n")
-  expect run(script, shows_messages: true).output.ends_with("""
+  script = "{lent}; crash b; bury b; bury b"
+  expect printed(script, shows_messages: true).ends_with("""
     b to a: receipt #0
     a to c: inquire #1
     a to d: inquire #1
@@ -258,7 +249,7 @@ test "a buried node is still down after it has been written off" {
     nodes a b c; new x at a; send x from a to b; deliver; drop x at a
     crash b; bury b; deliver; why x; new v at b
     """
-  expect run(script.replace("; ", "\n"), shows_messages: true) == Outcome {
+  expect run(script, shows_messages: true) == Outcome {
     output: """
       a to b: reference x #0
       b to a: register x #1
@@ -284,7 +275,7 @@ test "only a node that's down can be buried" {
     nodes a b; new x at a; send x from a to b; deliver; drop x at a
     silence b; collect; why x; bury b
     """
-  expect run(script.replace("; ", "\n")) == Outcome {
+  expect run(script) == Outcome {
     output: "x@a survives: program at b -> x@a\n",
     stop: Stop { line_number: 9, message: "b is running" },
   }
@@ -313,7 +304,7 @@ test "a restarted node can use a reference to what it lost, but not the object i
     link v -> y; drop y at b; drop v at b; collect; report
     send v from a to b; deliver; load v -> y; link y -> v
     """
-  expect run(script.replace("; ", "\n")) == Outcome {
+  expect run(script) == Outcome {
     output: """
       freed: 0
       lost: 1

@@ -1,12 +1,5 @@
 // Whole scripts in which dead objects are collected under a delay.
-import ./outcomes { run }
-
-// The script must be free of mistakes.
-fn printed(script: Str, shows_messages: Bool = false) -> Text {
-  outcome = run(script.replace("; ", "\n"), shows_messages)
-  expect outcome.stop is none
-  outcome.output
-}
+import ./outcomes { printed }
 
 test "a sender keeps an object until its delayed receipt comes" {
   script = """

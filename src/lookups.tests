@@ -1,20 +1,6 @@
 // Whole scripts in which programs look up their objects.
-import ./outcomes { Outcome }
+import ./outcomes { Outcome, mistake_in, printed, run }
 import ./session { Stop }
-
-// Runs a script that has "; " between its lines.
-fn run(script: Str, shows_messages: Bool = false) -> Outcome {
-  outcomes.run(script.replace("; ", "\n"), shows_messages)
-}
-
-// The script must be free of mistakes.
-fn printed(script: Str, shows_messages: Bool = false) -> Text {
-  outcome = run(script, shows_messages)
-  expect outcome.stop is none
-  outcome.output
-}
-
-fn mistake_in(script: Str) -> Text { run(script).stop?.message else "none" }
 
 // x@a and y@b refer to each other, and nobody holds either.
 const dead_cycle = "nodes a b; new x at a; new y at b; send x from a to b; send y from b to a; deliver; link x -> y; link y -> x; drop x at a; drop y at a; drop x at b; drop y at b; deliver"

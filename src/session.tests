@@ -324,7 +324,7 @@ test "each why tells how things stand at its own line" {
     send x from a to b; drop x at a; why y; deliver; why y; lookup y; why y; drop y at a; why y
     crash b; why y; why x; bury b
     """
-  expect run(script.replace("; ", "\n")) == Outcome {
+  expect run(script) == Outcome {
     output: """
       y@a survives: program at a -> y@a
       x@a survives: program at a -> x@a
