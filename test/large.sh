@@ -2,33 +2,21 @@
 # Runs 100,000 objects on five nodes through the built program. Work that grew with the square of
 # their number would take far longer than the time limit.
 set -e
+. "$(dirname "$0")/helpers.sh"
+time_limit=60
 
 # Half of the objects are a chain from o0. The other half are a tangled ring, in which each object
 # also points into the chain. In the end only o0 is held.
-awk 'function link(from, to) {
-  if (from % 5 != to % 5) print "send o" to " from n" to % 5 " to n" from % 5 "\ndeliver"
-  print "link o" from " -> o" to
-  if (from % 5 != to % 5) print "drop o" to " at n" from % 5
-}
-BEGIN {
-  half = 50000
+write_graph 'half = 50000
   print "nodes n0 n1 n2 n3 n4"
-  for (i = 0; i < 2 * half; i++) print "new o" i " at n" i % 5
+  for (i = 0; i < 2 * half; i++) make("o" i, "n" i % 5)
   for (i = 0; i < half; i++) {
-    if (i > 0) link(i - 1, i)
-    link(half + i, half + (i + 1) % half)
-    link(half + i, half + (i * 7919 + 2) % half)
-    link(half + i, i)
+    if (i > 0) link("o" (i - 1), "o" i)
+    link("o" (half + i), "o" (half + (i + 1) % half))
+    link("o" (half + i), "o" (half + (i * 7919 + 2) % half))
+    link("o" (half + i), "o" i)
   }
-  for (i = 1; i < 2 * half; i++) print "drop o" i " at n" i % 5
-}' > graph
-
-# Runs the graph and then the lines in $1, and expects $2 objects to be freed and $3 to survive.
-expect_counts() {
-  { cat graph; echo "$1"; } | timeout 60 "$PROGRAM" > out
-  grep -qx "freed: $2" out
-  grep -qx "surviving: $3" out
-}
+  drop_all_but("o0")'
 
 expect_counts "why o49999" 50000 50000
 [ "$(head -n 1 out | tr -cd '>' | wc -c)" -eq 50000 ]
@@ -44,28 +32,24 @@ expect_counts "$(printf 'crash n1\ncollect\nrestart n1')" 79999 1
 grep -qx "lost: 20000" out
 
 # Only b holds these. It passes each on to c, whose registrations are held back.
-awk 'BEGIN {
-  print "nodes a b c\ndelay register from c to a"
+write_graph 'print "nodes a b c\ndelay register from c to a"
   for (i = 0; i < 100000; i++) print "new o" i " at a\nsend o" i " from a to b\ndrop o" i " at a"
   print "deliver"
-  for (i = 0; i < 100000; i++) print "send o" i " from b to c"
-}' > graph
+  for (i = 0; i < 100000; i++) print "send o" i " from b to c"'
 
 expect_counts "$(printf 'crash b\nbury b')" 100000 0
 expect_counts "$(printf 'crash b\ndeliver\nbury b\ncollect\nresume register from c to a')" 0 100000
 
 # Each pair is a dead cycle with a trace of its own, which is waiting for its last confirmation when
 # the pair is looked up.
-awk 'BEGIN {
-  print "nodes a b\ndelay confirm from b to a"
+write_graph 'print "nodes a b\ndelay confirm from b to a"
   for (i = 0; i < 50000; i++) {
     x = "x" i; y = "y" i
     print "new " x " at a\nnew " y " at b\nsend " x " from a to b\nsend " y " from b to a\ndeliver"
     print "link " x " -> " y "\nlink " y " -> " x
     print "drop " x " at a\ndrop " y " at a\ndrop " x " at b\ndrop " y " at b\ntrace " x "\ndeliver"
   }
-  for (i = 0; i < 50000; i++) print "lookup x" i "\nlookup y" i
-}' > graph
+  for (i = 0; i < 50000; i++) print "lookup x" i "\nlookup y" i'
 
 expect_counts "resume confirm from b to a" 0 100000
 [ "$(grep -c 'changed at a$' out)" -eq 50000 ]
