@@ -45,7 +45,7 @@ A name keeps nothing alive, and `lookup` of a freed object is a mistake. So is o
 - `y may be freed by a trace that b has confirmed`, while that trace can still reach its verdict. After a `timeout` it can't.
 - `y is being freed by a trace`, once the verdict has been reached, though b hasn't heard it and the report still lists y as surviving.
 
-The simulation decides these two from all the nodes and the network (src/verdicts.stet). They aren't rules that a node could follow alone, since a lookup sends no message.
+The simulation decides these two from all the nodes and the network (src/lookup_guard.stet). They aren't rules that a node could follow alone, since a lookup sends no message.
 
 A survivor's chain starts with `program at a` or `message from a to b` if it can be reached. Garbage that the nodes can't free yet starts with `kept for crashed b`, `a awaits a receipt from b`, `a awaits a release from b` or `dead cycle`. A report shows the last eight objects of a chain. If any objects are lost, it lists them before the survivors, each with its chain from a program or a message, or else as `out of reach`.
 

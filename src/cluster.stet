@@ -8,7 +8,7 @@ import ./machines { Machines }
 import ./messages { Envelope }
 import ./network { Fate, Fault, Network }
 import ./node { Cause, Event, Node, Refusal, Transfer, Verdict }
-import ./verdicts { Verdicts }
+import ./lookup_guard { LookupGuard }
 
 // Something that a node's program does.
 pub type Action =
@@ -41,7 +41,7 @@ pub type Cluster {
   pub readonly freed: Map<ObjectId, Cause> = Map(),  // in the order they went
   pub readonly lost: Set<ObjectId> = Set(),
   pub readonly last_verdicts: Map<ObjectId, Verdict> = Map(),
-  verdicts: Verdicts = Verdicts.new(),
+  lookup_guard: LookupGuard = LookupGuard.new(),
   news: List<News> = [],
   is_verbose: Bool,  // The news has every message, and the verdicts of a collection's own traces.
 }
@@ -75,7 +75,7 @@ pub fn Cluster.entry(self, object: ObjectId) -> read Entry {
 }
 
 // Whether this sender's reference has reached its receiver, which hasn't crashed.
-pub fn Cluster.has_arrived(self, from: NodeId, transfer: Transfer) -> Bool {
+pub fn Cluster.was_received(self, from: NodeId, transfer: Transfer) -> Bool {
   @machines.latest(transfer.peer).has_received(Transfer { peer: from, number: transfer.number })
 }
 
@@ -92,7 +92,7 @@ pub fn Cluster.transits(self) -> List<Transit> {
     }
 
     for (object, to, number) in sent {
-      if @has_crashed(to) or @has_arrived(node.id, Transfer { peer: to, number }) { continue }
+      if @has_crashed(to) or @was_received(node.id, Transfer { peer: to, number }) { continue }
       transits.push(Transit { object, from: node.id, to })
     }
   }
@@ -128,7 +128,7 @@ pub fn Cluster.look_up(edit self, object: ObjectId) {
     }
 
   @check_not_lost(object)
-  @verdicts.allow_lookup(object, @machines, @network)
+  @lookup_guard.allow_lookup(object, @machines, @network)
   @run(object.owner, node => node.look_up(object))
 }
 
@@ -204,7 +204,7 @@ pub fn Cluster.deliver_all(edit self, filter: Filter = unfiltered) {
 // Fires every node's timer.
 pub fn Cluster.time_out(edit self, filter: Filter = unfiltered) {
   for id in @machines.ids() { @run(id, fire_timer, filter) }
-  @verdicts.note_timeout(@machines)
+  @lookup_guard.note_timeout(@machines)
 }
 
 fn fire_timer(edit node: Node) {
@@ -222,7 +222,7 @@ fn Cluster.run<E>(edit self, id: NodeId, work: fn(edit Node) fails E, filter: Fi
 }
 
 fn Cluster.post(edit self, take envelope: Envelope, filter: Filter) {
-  @verdicts.note(envelope)
+  @lookup_guard.note(envelope)
   if filter.skips_repeats and @network.backlog.is_repeat(envelope) { return }
   @network.post(envelope)
 }

@@ -202,7 +202,7 @@ fn Cluster.take_messages(edit self, wanted: Fate) -> List<Envelope> {
 fn Cluster.check_backlog(edit self, routes: [Route], size: Int) {
   held = @take_messages(:delayed)
   expect held.sum(envelope => weight(envelope.message)) <= 10 * size
-  expect @verdicts.newly_named.size + @verdicts.new_confirmations.size <= size
+  expect @lookup_guard.newly_named.size + @lookup_guard.new_confirmations.size <= size
 
   for route in routes { @apply(:resume(route)) }
   for _ in held { expect @step() }

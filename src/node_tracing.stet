@@ -126,7 +126,7 @@ fn Node.advance(edit self, number: Int) {
     :probing | :rechecking => {}
     :dead => match @find_lookup(@traces[number]) {
       some(place) => @spare(@end_trace(number), Obstacle { reason: :changed, place })
-      none => @free_dead(number)
+      none => @send_verdict(number)
     }
     :stopped(obstacle) => @spare(@end_trace(number), obstacle)
   }
@@ -180,7 +180,7 @@ fn Node.end_trace(edit self, number: Int) -> Trace {
 }
 
 // An owner that misses this message keeps its objects until a release or another trace frees them.
-fn Node.free_dead(edit self, number: Int) {
+fn Node.send_verdict(edit self, number: Int) {
   proved require @traces.get(number) is some(tracing) and tracing.stage is :dead
   proved require @has_no_lookup_since(@traces[number])
   claim not @traces.has(number)

@@ -6,7 +6,7 @@ import ./ids { NodeId }
 import ./ledger { Ledger }
 import ./messages { Kind }
 import ./survivors { Survivors }
-import ./verdicts { TooLate }
+import ./lookup_guard { TooLate }
 import ./world { World }
 
 fn run_world(seed: Int) {

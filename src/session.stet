@@ -7,7 +7,7 @@ import ./node { Refusal }
 import ./report
 import ./script { Command, Mistake }
 import ./survivors { Survivors }
-import ./verdicts { TooLate }
+import ./lookup_guard { TooLate }
 
 // A script stops at its first mistake.
 pub data Stop { line_number: Int, message: Text }

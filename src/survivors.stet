@@ -136,7 +136,7 @@ fn awaiting_receipts(cluster: Cluster) -> List<(ObjectId, Anchor)> {
   var starts = List<(ObjectId, Anchor)>()
   for node in cluster.machines.nodes {
     for transfer, object in node.transfers {
-      if cluster.has_crashed(transfer.peer) or not cluster.has_arrived(node.id, transfer) {
+      if cluster.has_crashed(transfer.peer) or not cluster.was_received(node.id, transfer) {
         continue
       }
 

@@ -4,7 +4,7 @@
 // different moments, and a reference could have moved past the probes meanwhile. So it then asks
 // each node whether its places still have the same versions. If they all do, every answer was true
 // at the moment between the two passes. Nothing anchored the places then, so only a lookup ever
-// could. `Node.find_lookup` and src/verdicts.stet deal with those.
+// could. `Node.find_lookup` and src/lookup_guard.stet deal with those.
 import ./heap { Heap }
 import ./ids { NodeId, ObjectId, Place }
 import ./probes { Finding, Sighting }

@@ -8,7 +8,7 @@ import ./messages { Envelope, Kind }
 import ./model { Model }
 import ./network { Fate, Fault, Network, Route }
 import ./probes
-import ./verdicts { TooLate }
+import ./lookup_guard { TooLate }
 
 // It takes messages out of the network and keeps them in `pending`, so that it can deliver them in
 // any order.

@@ -17,20 +17,20 @@ pub type TooLate =
 
 pub data TraceId { tracer: NodeId, number: Int }
 
-pub type Verdicts {
+pub type LookupGuard {
   named: Set<ObjectId> = Set(),
   confirmed: Map<ObjectId, List<TraceId>> = Map(),  // by the object's owner
   stopped: Set<TraceId> = Set(),                    // those that are known never to reach a verdict
 
-  // These are filed only at a lookup, so that most scripts don't pay for that.
+  // These wait for `index_notes`, so that a script with no lookup doesn't pay for that.
   pub readonly newly_named: List<ObjectId> = [],
   pub readonly new_confirmations: List<(NodeId, TraceId)> = [],
 }
 
-pub fn Verdicts.new() -> Verdicts { Verdicts {} }
+pub fn LookupGuard.new() -> LookupGuard { LookupGuard {} }
 
 // Has to be given each message as it's sent.
-pub fn Verdicts.note(edit self, envelope: Envelope) {
+pub fn LookupGuard.note(edit self, envelope: Envelope) {
   match envelope.message {
     :confirm(number) =>
       @new_confirmations.push((envelope.from, TraceId { tracer: envelope.to, number }))
@@ -41,7 +41,7 @@ pub fn Verdicts.note(edit self, envelope: Envelope) {
 
 // Has to be told of each timeout, so that its notes don't pile up over a collection's rounds. Every
 // trace has then ended, so all that still matters is the objects that were named and haven't gone.
-pub fn Verdicts.note_timeout(edit self, machines: Machines) {
+pub fn LookupGuard.note_timeout(edit self, machines: Machines) {
   for object in replace(edit @newly_named, []) {
     if machines.latest(object.owner).heap.entries.has(object) { @named.add(object) }
   }
@@ -52,8 +52,8 @@ pub fn Verdicts.note_timeout(edit self, machines: Machines) {
 }
 
 // Unless this fails, the object has to be looked up next.
-pub fn Verdicts.allow_lookup(edit self, object: ObjectId, machines: Machines, network: Network) {
-  @file(machines)
+pub fn LookupGuard.allow_lookup(edit self, object: ObjectId, machines: Machines, network: Network) {
+  @index_notes(machines)
   if @named.has(object) { fail TooLate.named }
   traces = @confirmed.get(object) else return
   if traces.any(id => not @stopped.has(id) and can_reach_verdict(id, object, machines, network)) {
@@ -64,8 +64,9 @@ pub fn Verdicts.allow_lookup(edit self, object: ObjectId, machines: Machines, ne
   @confirmed.swap_remove(object)
 }
 
-// This keeps each name once, and no confirmation for a trace that has ended.
-fn Verdicts.file(edit self, machines: Machines) {
+// Moves the new notes into `named` and `confirmed`, where a lookup can find them by its object. A
+// confirmation for a trace that has ended is dropped.
+fn LookupGuard.index_notes(edit self, machines: Machines) {
   @named.extend(replace(edit @newly_named, []))
   for (node, id) in replace(edit @new_confirmations, []) {
     tracing = open_trace(id, machines) else continue
