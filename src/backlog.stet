@@ -18,16 +18,25 @@ pub fn Backlog.remove(edit self, resumed: Envelope) {
   for request in requests_in(resumed) { @stuck.swap_remove(request) }
 }
 
-// Whether most of what this asks for is stuck already. A reply asks for nothing.
+// Whether what this asks for is stuck already. A reply asks for nothing.
 pub fn Backlog.is_repeat(self, envelope: Envelope) -> Bool {
   if @stuck.is_empty() { return false }  // only to save time
   requests = requests_in(envelope)
-  2 * requests.count(request => request.from == envelope.from and @stuck.has(request))
-    > requests.size
+  if envelope.message is :free(_, _) { return @has_most_of(requests) }
+  requests.any(request => request.from == envelope.from and @stuck.has(request))
 }
 
-// The requests that a message makes or replies to. `free` makes one for each object, but can't be
-// split, since the objects that it left out could still have fields for the rest.
+// Only `free` can be partly stuck, since it makes a request for each object. It has to be sent
+// whole or not at all, because the objects that it left out could still have fields for the rest.
+//
+// If all had to be stuck, each verdict that added one object to a large ring would be held in full.
+// If one were enough, a verdict that's mostly news would be thrown away. With "most", at least half
+// of each one that's sent is new, so the delay holds at most two names for each object.
+fn Backlog.has_most_of(self, requests: [Request]) -> Bool {
+  2 * requests.count(request => @stuck.has(request)) > requests.size
+}
+
+// The requests that a message makes or replies to.
 fn requests_in(envelope: Envelope) -> List<Request> {
   Envelope { from, to, message } = envelope
   match message {
