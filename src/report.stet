@@ -13,13 +13,12 @@ const links_in_summary = 8
 
 // Lists what has been freed, in the order it went, and then the lost objects and the survivors,
 // oldest first.
-pub fn summary(cluster: Cluster, names: Names) -> Text {
+pub fn summary(cluster: Cluster, survivors: Survivors, names: Names) -> Text {
   var text = "freed: {cluster.freed.size}\n"
   for object, cause in cluster.freed {
     text.add("  {names.label(object)}: {cause_text(cause, names)}\n")
   }
 
-  survivors = Survivors.of(cluster)
   if not cluster.lost.is_empty() {
     text.add("lost: {cluster.lost.size}\n")
     for _, object in names.objects {
@@ -41,22 +40,15 @@ pub fn summary(cluster: Cluster, names: Names) -> Text {
   text
 }
 
-// One object's line, with its whole chain. If that needs the survivors, they're left in `known`,
-// which is good for the next call unless the cluster changes.
-pub fn explanation(
-  cluster: Cluster,
-  edit known: Survivors?,
-  object: ObjectId,
-  names: Names,
-) -> Text {
-  if cluster.freed.get(object) is some(cause) {
-    return "{names.label(object)} was freed: {cause_text(cause, names)}\n"
-  }
+// The answer to `why` for an object that has been freed.
+pub fn freed_line(object: ObjectId, cause: Cause, names: Names) -> Text {
+  "{names.label(object)} was freed: {cause_text(cause, names)}\n"
+}
 
-  survivors = known.take() else Survivors.of(cluster)
-  chain = chain_text(cluster, survivors, object, Int.max_value(), names)
-  known = survivors
+// The answer to `why` for any other object, with its whole chain.
+pub fn chain_line(cluster: Cluster, survivors: Survivors, object: ObjectId, names: Names) -> Text {
   fate = if cluster.lost.has(object) { "was lost" } else { "survives" }
+  chain = chain_text(cluster, survivors, object, Int.max_value(), names)
   "{names.label(object)} {fate}: {chain}\n"
 }
 

@@ -15,7 +15,8 @@ pub data Stop { line_number: Int, message: Text }
 type Session {
   cluster: Cluster,
   names: Names = Names.new(),
-  survivors: Survivors? = none,  // shared by `why` lines that follow each other
+  // Working these out takes as long as a report, so `why` lines that follow each other share them.
+  survivors: Survivors? = none,
 }
 
 // Every script ends with a collection and a report. It prints as it goes, since the output can be
@@ -55,7 +56,7 @@ fn Session.run_line(edit self, line: [u8], print: fn([u8]) fails io.Error) {
 }
 
 fn Session.obey(edit self, command: Command, print: fn([u8]) fails io.Error) {
-  if command is not :explain(_) { @survivors = none }
+  if command is not :explain(_) { @survivors = none }  // It may change the cluster.
   match command {
     :add_nodes(names) => for name in names { @names.add_node(name, @cluster.add_node()) }
     :create(name, at) => @names.add_object(name, @cluster.create(at))
@@ -73,7 +74,7 @@ fn Session.obey(edit self, command: Command, print: fn([u8]) fails io.Error) {
     :time_out => @cluster.time_out()
     :collect => @collect(print)
     :report => @print_report(print)
-    :explain(object) => print(report.explanation(@cluster, edit @survivors, object, @names))
+    :explain(object) => print(@explain(object))
   }
 }
 
@@ -115,6 +116,14 @@ fn Session.check_not_freed(self, object: ObjectId) {
   }
 }
 
+fn Session.explain(edit self, object: ObjectId) -> Text {
+  if @cluster.freed.get(object) is some(cause) { return report.freed_line(object, cause, @names) }
+  survivors = @survivors.take() else Survivors.of(@cluster)
+  line = report.chain_line(@cluster, survivors, object, @names)
+  @survivors = survivors
+  line
+}
+
 fn Session.collect(edit self, print: fn([u8]) fails io.Error) {
   var has_more = true
   while has_more {
@@ -128,5 +137,5 @@ fn Session.print_progress(edit self, print: fn([u8]) fails io.Error) {
 }
 
 fn Session.print_report(self, print: fn([u8]) fails io.Error) {
-  print(report.summary(@cluster, @names))
+  print(report.summary(@cluster, Survivors.of(@cluster), @names))
 }
