@@ -1,4 +1,4 @@
-// Reads one line of a script.
+// Splits a script into lines, and reads each as a command.
 import ./cluster { Action }
 import ./ids { NodeId, ObjectId }
 import ./messages { Kind }
@@ -48,6 +48,13 @@ table Verb  | form: Str {
   collect   | "collect"
   report    | "report"
   why       | "why OBJECT"
+}
+
+// A line ends with LF, CR LF or CR. A byte order mark at the start is skipped.
+pub fn for_each_line<E>(source: [u8], handle: fn([u8]) fails E) {
+  for part in (source.strip_prefix("\u{feff}") else source).split('\n') {
+    for line in (part.strip_suffix("\r") else part).split('\r') { handle(line) }
+  }
 }
 
 // Returns none for a line that's blank or just a comment.

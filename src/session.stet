@@ -12,6 +12,8 @@ import ./lookup_guard { TooLate }
 // A script stops at its first mistake.
 pub data Stop { line_number: Int, message: Text }
 
+pub type Print = fn([u8]) fails io.Error
+
 type Session {
   cluster: Cluster,
   names: Names = Names.new(),
@@ -21,18 +23,14 @@ type Session {
 
 // Every script ends with a collection and a report. It prints as it goes, since the output can be
 // far larger than the script.
-pub fn play(source: [u8], shows_messages: Bool, print: fn([u8]) fails io.Error) -> Stop? {
+pub fn play(source: [u8], shows_messages: Bool, print: Print) -> Stop? {
   var session = Session { cluster: Cluster.new(is_verbose: shows_messages) }
   var line_number = 0
-
-  // A line ends with LF, CR LF or CR.
-  for part in (source.strip_prefix("\u{feff}") else source).split('\n') {
-    for line in (part.strip_suffix("\r") else part).split('\r') {
-      line_number += 1
-      session.run_line(line, print) catch Mistake(mistake) {
-        return Stop { line_number, message: mistake.message }
-      }
-    }
+  script.for_each_line(source, line => {
+    line_number += 1
+    session.run_line(line, print)
+  }) catch Mistake(mistake) {
+    return Stop { line_number, message: mistake.message }
   }
 
   session.collect(print)
@@ -40,7 +38,7 @@ pub fn play(source: [u8], shows_messages: Bool, print: fn([u8]) fails io.Error) 
   none
 }
 
-fn Session.run_line(edit self, line: [u8], print: fn([u8]) fails io.Error) {
+fn Session.run_line(edit self, line: [u8], print: Print) {
   command = script.parse(line, @names) else return
   @obey(command, print) catch Misuse(misuse) {
     message = match misuse {
@@ -55,7 +53,7 @@ fn Session.run_line(edit self, line: [u8], print: fn([u8]) fails io.Error) {
   @print_progress(print)
 }
 
-fn Session.obey(edit self, command: Command, print: fn([u8]) fails io.Error) {
+fn Session.obey(edit self, command: Command, print: Print) {
   if command is not :explain(_) { @survivors = none }  // It may change the cluster.
   match command {
     :add_nodes(names) => for name in names { @names.add_node(name, @cluster.add_node()) }
@@ -124,7 +122,7 @@ fn Session.explain(edit self, object: ObjectId) -> Text {
   line
 }
 
-fn Session.collect(edit self, print: fn([u8]) fails io.Error) {
+fn Session.collect(edit self, print: Print) {
   var has_more = true
   while has_more {
     has_more = @cluster.collect_some()
@@ -132,10 +130,10 @@ fn Session.collect(edit self, print: fn([u8]) fails io.Error) {
   }
 }
 
-fn Session.print_progress(edit self, print: fn([u8]) fails io.Error) {
+fn Session.print_progress(edit self, print: Print) {
   for news in @cluster.take_news() { print(report.news_line(news, @names)) }
 }
 
-fn Session.print_report(self, print: fn([u8]) fails io.Error) {
+fn Session.print_report(self, print: Print) {
   print(report.summary(@cluster, Survivors.of(@cluster), @names))
 }
