@@ -39,7 +39,7 @@ pub fn Chart.take_unasked(edit self) -> List<Place> {
 pub fn Chart.stop_awaiting(edit self, place: Place) -> Bool { @unanswered.swap_remove(place) }
 
 // Adds what a place's first answer says, and goes on backward from there.
-pub fn Chart.extend(edit self, place: Place, finding: Finding) {
+pub inline fn Chart.extend(edit self, place: Place, finding: Finding) {
   match finding {
     :anchored => @add_obstacle(Obstacle { reason: :anchored, place })
     :gone => @add_obstacle(Obstacle { reason: :changed, place })
