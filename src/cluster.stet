@@ -4,11 +4,11 @@ part cluster_collection
 import ./burials { Burials }
 import ./heap { Entry }
 import ./ids { NodeId, ObjectId }
+import ./lookup_guard { LookupGuard }
 import ./machines { Machines }
 import ./messages { Envelope }
 import ./network { Fate, Fault, Network }
 import ./node { Cause, Event, Node, Refusal, Transfer, Verdict }
-import ./lookup_guard { LookupGuard }
 
 // Something that a node's program does.
 pub type Action =

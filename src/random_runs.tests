@@ -4,9 +4,9 @@
 import random
 import ./ids { NodeId }
 import ./ledger { Ledger }
+import ./lookup_guard { TooLate }
 import ./messages { Kind }
 import ./survivors { Survivors }
-import ./lookup_guard { TooLate }
 import ./world { World }
 
 fn run_world(seed: Int) {

@@ -2,12 +2,12 @@
 import io
 import ./cluster { Action, Cluster, Misuse }
 import ./ids { ObjectId }
+import ./lookup_guard { TooLate }
 import ./names { Names }
 import ./node { Refusal }
 import ./report
 import ./script { Command, Mistake }
 import ./survivors { Survivors }
-import ./lookup_guard { TooLate }
 
 // A script stops at its first mistake.
 pub data Stop { line_number: Int, message: Text }

@@ -4,11 +4,11 @@ import ./audit { Audit }
 import ./cluster { Action, Cluster, holds_of, network_of, route_of, run_node }
 import ./ids { NodeId, ObjectId }
 import ./ledger { Ledger }
+import ./lookup_guard { TooLate }
 import ./messages { Envelope, Kind }
 import ./model { Model }
 import ./network { Fate, Fault, Network, Route }
 import ./probes
-import ./lookup_guard { TooLate }
 
 // It takes messages out of the network and keeps them in `pending`, so that it can deliver them in
 // any order.
