@@ -130,8 +130,8 @@ It's only tested that a trace stops as soon as an answer shows an object in use 
 ### What else is only tested
 - **Garbage does go.** All of it is freed once the network mends and every crashed node is buried, and the nodes then stop repeating messages. Only what's kept for a crashed node waits for a burial.
 - **The simulation is faithful.** It keeps to rule 1's assumptions, and buries only crashed nodes. Messages come up in order, and the commands for faults, crashes and restarts do what the table says. A lookup of a surviving object is refused just when it's too late.
-- **Scripts and reports are right.** A script's commands reach the nodes, and the report and each `why` tell how things stand at their own line. Each object is listed once, each link is real, and a chain starts at a message only if that can still arrive. A chain is a shortest one from the first kind of anchor that reaches its object.
-- **Delays don't blow up the work.** Delayed releases, rechecks, confirmations and verdicts leave a round's work in proportion to the objects and links, whatever the graph, for a given number of nodes. What a delay holds stays in that proportion too, however many rounds there are.
+- **Scripts and reports are right.** A script's commands reach the nodes, and the report and each `why` tell how things stand at their own line. Each object is listed once, each link is real, and a chain starts at a message only if that can still arrive. A chain is a shortest one from the first kind of start that reaches its object, in the order above.
+- **The work stays in proportion.** Delayed releases, rechecks, confirmations and verdicts leave a round's work in proportion to the objects and links, whatever the graph, for a given number of nodes. What a delay holds stays in proportion to them too, however many rounds there are. The `why` lines that follow each other cost about one report.
 
 Most of this is tested by random programs that run beside a plain model, on a network that loses, repeats and reorders messages, with traces overlapping. Nothing reachable may be freed at any step. In some runs nodes fall silent, crash and restart, and in some, references move during long traces. In others, lookups race with traces, and each refused one is tried on a copy, where it has to lead to a freed or lost object. The script language and the report's wording are tested by examples.
 
